@@ -1,0 +1,18 @@
+# Notes
+
+## Open questions about the spec
+- **Which days are working days?** The spec doesn't say. Here they are Monday to Friday, less any
+  holidays that the user names. No country's holidays are built in.
+- **Is January 31 to February 28 a month?** Here it is, because January 31 + 1 month is February 28.
+- **May both dates of a measure be unknown at once?** Here either may be, but not both, since the
+  answer would be pairs of dates and not a list of starts.
+
+## Rules that must always hold
+1. A backward answer leaves out no date in my range that gives my result, and says so if none does.
+2. Every start that's listed is in my range, is listed once, and gives my result when run forward.
+3. Steps apply in the order that I wrote them, and each is shown.
+4. Whenever a short month pulls a day back, the working says so, going forward or backward.
+5. Counting working days never counts, or lands on, a weekend or a holiday, and skips no other day.
+6. Measuring agrees with adding: if I add some days, working days or months, and measure from where
+   I started, I get the same number back.
+7. A date that doesn't exist, or an expression that isn't understood, is refused and never guessed at.
