@@ -1,0 +1,127 @@
+// The steps of an expression, and where they lead from a date.
+import time { Date }
+
+pub const first_date = Date { year: 0, month: 1, day: 1 }
+pub const last_date = Date { year: 9999, month: 12, day: 31 }
+
+pub table Unit | noun: Str {
+  days         | "day"
+  months       | "month"
+}
+
+// A negative count goes back in time.
+pub type Step = add(count: Int, unit: Unit) | end_of_month
+
+// Where a step ends. The calendar runs from `first_date` to `last_date`.
+pub type Landing = before_calendar | on(Date) | after_calendar
+
+// A step that was taken. This is one line of the working.
+pub data Move { step: Step, from: Date, to: Date }
+
+// `moves` has the steps that stayed on the calendar. If one didn't, it's the next after them.
+pub data Walk { moves: List<Move>, end: Landing }
+
+spec fn month_number(date: Date) -> Int { date.year * 12 + date.month - 1 }
+
+pub fn Step.apply(self, date: Date) -> Landing {
+  claim never panics
+  claim if self is :add(count, :days) {
+    spec day = time.epoch_day(date) + count
+    match result {
+      :before_calendar => day < time.epoch_day(first_date)
+      :on(landed) => time.epoch_day(landed) == day
+      :after_calendar => day > time.epoch_day(last_date)
+    }
+  }
+
+  claim if self is :add(count, :months) {
+    spec month = month_number(date) + count
+    match result {
+      :before_calendar => month < 0
+      :on(landed) => month_number(landed) == month
+        and landed.day == min(date.day, time.month_length(landed.year, landed.month))
+      :after_calendar => month >= 10_000 * 12
+    }
+  }
+
+  claim if self is :end_of_month {
+    result is :on(landed)
+      and month_number(landed) == month_number(date)
+      and landed.day == time.month_length(date.year, date.month)
+  }
+
+  match self {
+    :end_of_month => :on(date.with_day(time.days_in_month(date.year, date.month)))
+    :add(count, unit) => {
+      landed = match unit {
+        :days => date.plus_days(count)
+        :months => date.plus_months(count)
+      }
+
+      if landed is some(day) {
+        :on(day)
+      } else if count < 0 {
+        :before_calendar
+      } else {
+        :after_calendar
+      }
+    }
+  }
+}
+
+// Whether a short month forced the day back, as in January 31 + 1 month.
+pub fn Move.is_pulled_back(self) -> Bool {
+  claim if @step.apply(@from) == :on(@to) {
+    result == (@step is :add(_, :months) and @from.day > time.month_length(@to.year, @to.month))
+  }
+
+  @step is :add(_, :months) and @to.day != @from.day
+}
+
+// What "in written order" means: the last step is applied to the result of those before it.
+pub spec fn landing_after(start: Date, steps: [Step]) -> Landing {
+  last = steps.last() else return :on(start)
+  before = landing_after(start, steps[..steps.size - 1])
+  if before is :on(date) { last.apply(date) } else { before }
+}
+
+// Whether `move` is the step at position `at`, taken from where the steps before it ended.
+spec fn is_move_at(move: Move, at: Int, start: Date, steps: [Step]) -> Bool {
+  0 <= at < steps.size
+    and move.step == steps[at]
+    and landing_after(start, steps[..at]) == :on(move.from)
+    and move.step.apply(move.from) == :on(move.to)
+}
+
+proof fn stays_off_calendar(start: Date, steps: [Step], taken: Int) {
+  require 0 <= taken <= steps.size, landing_after(start, steps[..taken]) is not :on(_)
+  claim landing_after(start, steps) == landing_after(start, steps[..taken])
+  decreases steps.size - taken
+
+  if taken < steps.size { stays_off_calendar(start, steps, taken + 1) }
+}
+
+pub fn walk(start: Date, steps: [Step]) -> Walk {
+  claim result.end == landing_after(start, steps)
+  claim result.moves.size <= steps.size
+  claim (result.end is :on(_)) == (result.moves.size == steps.size)
+  claim every at, move in result.moves { is_move_at(move, at, start, steps) }
+
+  var moves = List<Move>(), date = start
+  for done, step in steps {
+    invariant moves.size == done and landing_after(start, steps[..done]) == :on(date)
+    invariant every at, move in moves { is_move_at(move, at, start, steps) }
+
+    landing = step.apply(date)
+    prove landing_after(start, steps[..done + 1]) == landing
+    :on(next) = landing else {
+      proof stays_off_calendar(start, steps, done + 1)
+      return Walk { moves, end: landing }
+    }
+
+    moves.push(Move { step, from: date, to: next })
+    date = next
+  }
+
+  Walk { moves, end: :on(date) }
+}
