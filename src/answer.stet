@@ -1,29 +1,31 @@
 // Answers a question in words, with the working.
 import time { Date }
 import unicode
+import ./days
 import ./question { Chain, Question }
 import ./steps { Move, Step }
+import ./workdays { Calendar }
 
 // A step went past one end of the calendar, so there's no answer.
 pub data OffCalendar { message: Text }
 
 // The lines of the working. Each has a label, a date, and perhaps a remark.
-type Working { rows: List<List<Text>> = [] }
+type Working { calendar: read Calendar, rows: List<List<Text>> = [] }
 
 const weekday_names = ["Mon", "Tue", "Wed", "Thu", "Fri", "Sat", "Sun"]
 
-pub fn answer(question: Question) -> Text {
+pub fn answer(question: Question, calendar: Calendar) -> Text {
   :forward(chain) = question
-  var working = Working {}
+  var working = Working { calendar }
   end = working.follow("start", chain)
   "{working.text()}\nAnswer: {dated(end)}\n"
 }
 
 // Adds a line for the start and for each step, and returns the date that they end on.
 fn Working.follow(edit self, label: Str, chain: Chain) -> Date {
-  walk = steps.walk(chain.start, chain.steps)
+  walk = steps.walk(chain.start, chain.steps, @calendar)
   :on(end) = walk.end else {
-    edge = if walk.end is :before_calendar { steps.first_date } else { steps.last_date }
+    edge = if walk.end is :before_calendar { days.first_date } else { days.last_date }
     taken = walk.moves.size
     step = step_text(chain.steps[taken])
     fail OffCalendar {

@@ -4,10 +4,11 @@ import io
 import system
 import ./answer { OffCalendar }
 import ./question { Mistake }
+import ./workdays { Calendar }
 
 // Works out a date, and shows each step. Dates are written as YYYY-MM-DD.
 //
-//   datecalc '2027-01-31 + 1 month - 10 days end of month'
+//   datecalc '2027-01-31 + 1 month - 10 working days end of month'
 data Options { words: Words }
 
 type Words = List<Text> where it.size > 0
@@ -19,7 +20,7 @@ fn refuse(message: Str) -> u8 { io.report(2, "datecalc: {system.unquoted_line(me
 fn main() -> u8 {
   options = cli.read<Options>("datecalc") catch e { return cli.report(e) }
   asked = question.parse(options.words.join(" ")) catch e { return refuse(e.message) }
-  reply = answer.answer(asked) catch e { return refuse(e.message) }
+  reply = answer.answer(asked, Calendar([])) catch e { return refuse(e.message) }
   io.write_stdout(reply) catch e { return io.report(3, "datecalc: the output was lost: {e}") }
   0
 }

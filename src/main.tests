@@ -54,3 +54,15 @@ test "a step before the calendar is named" with scenarios {
   message = "step 1 (- 1 month) goes past 0000-01-01, where the calendar stops"
   expect_refusal("0000-01-31 - 1 month", message)
 }
+
+test "working days skip the weekend" with scenarios {
+  expect_output(
+    "'2027-01-08 + 1 working day'",
+    """
+      start              Fri 2027-01-08
+        + 1 working day  Mon 2027-01-11
+
+      Answer: Mon 2027-01-11
+      """,
+  )
+}

@@ -3,7 +3,7 @@
 //     question = chain
 //     chain    = DATE step*
 //     step     = ("+" | "-") NUMBER unit | "end of month"
-//     unit     = "days" | "months"
+//     unit     = "days" | "working days" | "months"
 import scan { Scanner }
 import time { Date }
 import ./steps { Step, Unit }
@@ -74,7 +74,7 @@ fn read_number(edit input: Scanner) -> Int {
 }
 
 fn read_unit(edit input: Scanner) -> Unit {
-  eat_unit(edit input) else fail expected(input, "days or months")
+  eat_unit(edit input) else fail expected(input, "days, working days or months")
 }
 
 // A unit may be singular or plural, whatever its count.

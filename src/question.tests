@@ -7,11 +7,11 @@ fn mistake_in(text: Str) -> Text {
 
 test "steps are read in order, whatever the spacing and case" {
   text = each(
-    "2027-01-31 + 1 month - 20 days end of month",
-    " 2027-01-31+1Months-20DAY\tEnd  of\nMonth ",
+    "2027-01-31 + 1 month - 20 working days end of month",
+    " 2027-01-31+1Months-20Working DAY\tEnd  of\nMonth ",
   )
 
-  steps: List<Step> = [:add(1, :months), :add(-20, :days), :end_of_month]
+  steps: List<Step> = [:add(1, :months), :add(-20, :working_days), :end_of_month]
   expect parse(text) == :forward(Chain { start: date("2027-01-31"), steps })
 }
 
@@ -24,8 +24,9 @@ test "a date has to exist, and to be written in full" {
 test "a step that isn't understood is refused" {
   expect mistake_in("2027-01-01 + days") == `expected a whole number, at "days"`
   expect mistake_in("2027-01-01 + -1 day") == `expected a whole number, at "-1 day"`
-  expect mistake_in("2027-01-01 + 1.5 days") == `expected days or months, at ".5 days"`
-  expect mistake_in("2027-01-01 + 1") == "expected days or months, at the end"
+  expect mistake_in("2027-01-01 + 1.5 days")
+    == `expected days, working days or months, at ".5 days"`
+  expect mistake_in("2027-01-01 + 1") == "expected days, working days or months, at the end"
   expect mistake_in("2027-01-01 end of year")
     == `expected a step, such as + 3 days or end of month, at "end of year"`
   expect mistake_in("2027-01-01 + 9223372036854775808 days")
@@ -33,7 +34,7 @@ test "a step that isn't understood is refused" {
 }
 
 test "damaged text is read or refused, and never panics" (position: u8, inserted: Text) {
-  whole = "2027-01-31 + 1 month - 20 days end of month"
+  whole = "2027-01-31 + 1 month - 20 working days end of month"
   at = Int(position) % whole.size
   _ = mistake_in(whole[..at] + inserted + whole[at..])
   _ = mistake_in(whole[..at] + inserted)

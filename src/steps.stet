@@ -1,18 +1,18 @@
 // The steps of an expression, and where they lead from a date.
 import time { Date }
-
-pub const first_date = Date { year: 0, month: 1, day: 1 }
-pub const last_date = Date { year: 9999, month: 12, day: 31 }
+import ./days
+import ./workdays { Calendar }
 
 pub table Unit | noun: Str {
   days         | "day"
+  working_days | "working day"
   months       | "month"
 }
 
 // A negative count goes back in time.
 pub type Step = add(count: Int, unit: Unit) | end_of_month
 
-// Where a step ends. The calendar runs from `first_date` to `last_date`.
+// Where a step ends. The calendar runs from 0000-01-01 to 9999-12-31.
 pub type Landing = before_calendar | on(Date) | after_calendar
 
 // A step that was taken. This is one line of the working.
@@ -23,14 +23,21 @@ pub data Walk { moves: List<Move>, end: Landing }
 
 spec fn month_number(date: Date) -> Int { date.year * 12 + date.month - 1 }
 
-pub fn Step.apply(self, date: Date) -> Landing {
+pub fn Step.apply(self, date: Date, calendar: Calendar) -> Landing {
   claim never panics
   claim if self is :add(count, :days) {
     spec day = time.epoch_day(date) + count
     match result {
-      :before_calendar => day < time.epoch_day(first_date)
+      :before_calendar => day < days.first_day
       :on(landed) => time.epoch_day(landed) == day
-      :after_calendar => day > time.epoch_day(last_date)
+      :after_calendar => day > days.last_day
+    }
+  }
+
+  claim if self is :add(count, :working_days) {
+    match calendar.plus_working_days(date, count) {
+      some(landed) => result == :on(landed)
+      none => result == if count < 0 { :before_calendar } else { :after_calendar }
     }
   }
 
@@ -55,6 +62,7 @@ pub fn Step.apply(self, date: Date) -> Landing {
     :add(count, unit) => {
       landed = match unit {
         :days => date.plus_days(count)
+        :working_days => calendar.plus_working_days(date, count)
         :months => date.plus_months(count)
       }
 
@@ -71,51 +79,53 @@ pub fn Step.apply(self, date: Date) -> Landing {
 
 // Whether a short month forced the day back, as in January 31 + 1 month.
 pub fn Move.is_pulled_back(self) -> Bool {
-  claim if @step.apply(@from) == :on(@to) {
-    result == (@step is :add(_, :months) and @from.day > time.month_length(@to.year, @to.month))
+  claim every calendar: Calendar {
+    if @step.apply(@from, calendar) == :on(@to) {
+      result == (@step is :add(_, :months) and @from.day > time.month_length(@to.year, @to.month))
+    }
   }
 
   @step is :add(_, :months) and @to.day != @from.day
 }
 
 // What "in written order" means: the last step is applied to the result of those before it.
-pub spec fn landing_after(start: Date, steps: [Step]) -> Landing {
+pub spec fn landing_after(start: Date, steps: [Step], calendar: Calendar) -> Landing {
   last = steps.last() else return :on(start)
-  before = landing_after(start, steps[..steps.size - 1])
-  if before is :on(date) { last.apply(date) } else { before }
+  before = landing_after(start, steps[..steps.size - 1], calendar)
+  if before is :on(date) { last.apply(date, calendar) } else { before }
 }
 
 // Whether `move` is the step at position `at`, taken from where the steps before it ended.
-spec fn is_move_at(move: Move, at: Int, start: Date, steps: [Step]) -> Bool {
+spec fn is_move_at(move: Move, at: Int, start: Date, steps: [Step], calendar: Calendar) -> Bool {
   0 <= at < steps.size
     and move.step == steps[at]
-    and landing_after(start, steps[..at]) == :on(move.from)
-    and move.step.apply(move.from) == :on(move.to)
+    and landing_after(start, steps[..at], calendar) == :on(move.from)
+    and move.step.apply(move.from, calendar) == :on(move.to)
 }
 
-proof fn stays_off_calendar(start: Date, steps: [Step], taken: Int) {
-  require 0 <= taken <= steps.size, landing_after(start, steps[..taken]) is not :on(_)
-  claim landing_after(start, steps) == landing_after(start, steps[..taken])
+proof fn stays_off_calendar(start: Date, steps: [Step], calendar: Calendar, taken: Int) {
+  require 0 <= taken <= steps.size, landing_after(start, steps[..taken], calendar) is not :on(_)
+  claim landing_after(start, steps, calendar) == landing_after(start, steps[..taken], calendar)
   decreases steps.size - taken
 
-  if taken < steps.size { stays_off_calendar(start, steps, taken + 1) }
+  if taken < steps.size { stays_off_calendar(start, steps, calendar, taken + 1) }
 }
 
-pub fn walk(start: Date, steps: [Step]) -> Walk {
-  claim result.end == landing_after(start, steps)
+pub fn walk(start: Date, steps: [Step], calendar: Calendar) -> Walk {
+  claim result.end == landing_after(start, steps, calendar)
   claim result.moves.size <= steps.size
   claim (result.end is :on(_)) == (result.moves.size == steps.size)
-  claim every at, move in result.moves { is_move_at(move, at, start, steps) }
+  claim every at, move in result.moves { is_move_at(move, at, start, steps, calendar) }
 
   var moves = List<Move>(), date = start
   for done, step in steps {
-    invariant moves.size == done and landing_after(start, steps[..done]) == :on(date)
-    invariant every at, move in moves { is_move_at(move, at, start, steps) }
+    invariant moves.size == done and landing_after(start, steps[..done], calendar) == :on(date)
+    invariant every at, move in moves { is_move_at(move, at, start, steps, calendar) }
 
-    landing = step.apply(date)
-    prove landing_after(start, steps[..done + 1]) == landing
+    landing = step.apply(date, calendar)
+    prove landing_after(start, steps[..done + 1], calendar) == landing
     :on(next) = landing else {
-      proof stays_off_calendar(start, steps, done + 1)
+      proof stays_off_calendar(start, steps, calendar, done + 1)
       return Walk { moves, end: landing }
     }
 

@@ -1,6 +1,6 @@
 import ./helpers { date }
 
-fn end_of(start: Str, steps: [Step]) -> Landing { walk(date(start), steps).end }
+fn end_of(start: Str, steps: [Step]) -> Landing { walk(date(start), steps, Calendar([])).end }
 
 test "days cross months, years and leap days" {
   expect end_of("2027-12-31", [:add(1, :days)]) == :on(date("2028-01-01"))
@@ -9,7 +9,7 @@ test "days cross months, years and leap days" {
 }
 
 test "a short month pulls the day back, and the next step doesn't restore it" {
-  twice = walk(date("2027-01-31"), [:add(1, :months), :add(1, :months)])
+  twice = walk(date("2027-01-31"), [:add(1, :months), :add(1, :months)], Calendar([]))
   expect twice.end == :on(date("2027-03-28"))
   expect twice.moves.map(move => move.is_pulled_back()) == [true, false]
   expect end_of("2027-01-31", [:add(2, :months)]) == :on(date("2027-03-31"))

@@ -1,0 +1,112 @@
+// Which days are working days, and counting by them without visiting each one.
+import time { Date, DayNumber }
+import ./days { first_day, last_day }
+
+// Working days are Monday to Friday, less the holidays. A holiday on a weekend changes nothing, so
+// it isn't kept.
+pub type Calendar { holidays: List<DayNumber> = [] }
+  claim every day in @holidays { is_weekday(day) }
+  claim every i in 0..@holidays.size {
+    every j in 0..i { @holidays[j] < @holidays[i] }
+  }
+
+// Adding this to a day's number counts it from the Monday before the calendar's first day.
+const monday_offset = 719_533
+
+spec fn is_weekday(day: Int) -> Bool { (day + monday_offset) % 7 < 5 }
+
+pub spec fn Calendar.is_working(self, day: Int) -> Bool {
+  is_weekday(day) and not @holidays.any(holiday => holiday == day)
+}
+
+// The number of working days up to and including `day`, counted one at a time.
+pub spec fn Calendar.counted_through(self, day: Int) -> Int {
+  decreases day - first_day + 1
+  claim result >= 0
+
+  if day < first_day { return 0 }
+  @counted_through(day - 1) + if @is_working(day) { 1 } else { 0 }
+}
+
+pub fn Calendar.new(holidays: [Date]) -> Calendar {
+  claim every date: Date {
+    result.is_working(date.day_number()) == (date.weekday() <= 5 and not holidays.has(date))
+  }
+
+  var kept = holidays.filter(date => date.weekday() <= 5).map(date => date.day_number())
+  kept.sort()
+  kept.dedup()
+  Calendar { holidays: kept }
+}
+
+// Returns the date `count` working days later, or earlier if `count` is negative. The date itself
+// is never counted. Returns none if the calendar ends first.
+pub fn Calendar.plus_working_days(self, date: Date, count: Int) -> Date? {
+  claim never panics
+  claim if count == 0 { result == date }
+  claim if count != 0 {
+    spec day = time.epoch_day(date)
+    spec place = count
+      + if count > 0 { @counted_through(day) } else { @counted_through(day - 1) + 1 }
+    match result {
+      some(landed) =>
+        @is_working(time.epoch_day(landed)) and @counted_through(time.epoch_day(landed)) == place
+      none => place < 1 or place > @counted_through(last_day)
+    }
+  }
+
+  if count == 0 { return date }
+  day = date.day_number()
+  from = if count > 0 { @count_through(day) } else { @count_through(day - 1) + 1 }
+  if count < 1 - from or count > @count_through(last_day) - from { return none }
+  place = from + count
+  Date.from_day_number(days.first_where(first_day, last_day, each => @count_through(each) >= place))
+}
+
+fn Calendar.count_through(self, day: Int) -> Size {
+  require first_day - 1 <= day <= last_day
+  claim result == @counted_through(day)
+
+  since_monday = day + monday_offset
+
+  // The first week's Monday to Friday are before the calendar begins.
+  weekdays = since_monday / 7 * 5 + min(since_monday % 7 + 1, 5) - 5
+  holidays = @holidays.partition_point(holiday => holiday <= day)
+  proof counts_by_weeks(self, day)
+  proof counts_a_prefix(@holidays, day, holidays)
+  weekdays - holidays
+}
+
+proof fn counts_a_prefix(holidays: [DayNumber], day: Int, size: Int) {
+  require 0 <= size <= holidays.size
+  require every at, holiday in holidays { (holiday <= day) == (at < size) }
+  claim holidays.count(holiday => holiday <= day) == size
+
+  if holidays.size > 0 {
+    counts_a_prefix(holidays[..holidays.size - 1], day, min(size, holidays.size - 1))
+  }
+}
+
+proof fn counts_by_weeks(calendar: Calendar, day: Int) {
+  require first_day - 1 <= day
+  claim calendar.counted_through(day) + calendar.holidays.count(holiday => holiday <= day)
+    == (day + monday_offset) / 7 * 5 + min((day + monday_offset) % 7 + 1, 5) - 5
+  decreases day - first_day + 1
+
+  if day >= first_day {
+    counts_by_weeks(calendar, day - 1)
+    one_more_day(calendar.holidays, day)
+  }
+}
+
+proof fn one_more_day(holidays: [DayNumber], day: Int) {
+  require every i in 0..holidays.size {
+    every j in 0..i { holidays[j] < holidays[i] }
+  }
+
+  claim holidays.count(holiday => holiday <= day)
+    == holidays.count(holiday => holiday <= day - 1)
+      + if holidays.any(holiday => holiday == day) { 1 } else { 0 }
+
+  if holidays.size > 0 { one_more_day(holidays[..holidays.size - 1], day) }
+}
