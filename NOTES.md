@@ -16,3 +16,8 @@
 6. Measuring agrees with adding: if I add some days, working days or months, and measure from where
    I started, I get the same number back.
 7. A date that doesn't exist, or an expression that isn't understood, is refused and never guessed at.
+
+## Other rules
+- Adding 0 working days leaves a date where it is, even on a weekend or a holiday.
+- A holiday on a weekend isn't moved to a weekday, and the working doesn't name it.
+- Words may be in either case, and a unit may be singular or plural whatever its count.

@@ -41,7 +41,15 @@ fn Working.follow(edit self, label: Str, chain: Chain) -> Date {
 fn Working.add_move(edit self, move: Move) {
   var row: List<Text> = ["  {step_text(move.step)}", dated(move.to)]
   if move.is_pulled_back() { row.push(pull_back_text(move)) }
+  if move.step is :add(_, :working_days) { row.append(@holiday_remark(move.from, move.to)) }
   @rows.push(row)
+}
+
+// The cell that names the holidays between two dates, or no cell if there are none.
+fn Working.holiday_remark(self, from: Date, to: Date) -> List<Text> {
+  passed = @calendar.holidays_passed(from, to)
+  if passed.is_empty() { return [] }
+  ["skips {passed.size.with_noun("holiday")}: {passed.map(date => "{date}").join(", ")}"]
 }
 
 fn Working.text(self) -> Text { unicode.format_table(@rows, []) }

@@ -9,18 +9,25 @@ import ./workdays { Calendar }
 // Works out a date, and shows each step. Dates are written as YYYY-MM-DD.
 //
 //   datecalc '2027-01-31 + 1 month - 10 working days end of month'
-data Options { words: Words }
+data Options {
+  words: Words,
+  holidays: List<Text>,  // days off besides Saturday and Sunday, separated by commas or spaces
+}
 
 type Words = List<Text> where it.size > 0
 
-Options is cli.Cli { words as "EXPRESSION" }
+Options is cli.Cli { words as "EXPRESSION", holidays as "--holidays DATES" }
 
 fn refuse(message: Str) -> u8 { io.report(2, "datecalc: {system.unquoted_line(message)}") }
 
 fn main() -> u8 {
   options = cli.read<Options>("datecalc") catch e { return cli.report(e) }
+  holidays = question.parse_dates(options.holidays.join(" ")) catch e {
+    return refuse("--holidays: {e.message}")
+  }
+
   asked = question.parse(options.words.join(" ")) catch e { return refuse(e.message) }
-  reply = answer.answer(asked, Calendar([])) catch e { return refuse(e.message) }
+  reply = answer.answer(asked, Calendar(holidays)) catch e { return refuse(e.message) }
   io.write_stdout(reply) catch e { return io.report(3, "datecalc: the output was lost: {e}") }
   0
 }

@@ -66,3 +66,26 @@ test "working days skip the weekend" with scenarios {
       """,
   )
 }
+
+test "the holidays that working days skip are named" with scenarios {
+  holidays = "--holidays 2027-03-29,2027-03-27 --holidays 2027-03-26"
+  expect_output(
+    "{holidays} '2027-03-25 + 1 working day + 1 day - 2 working days - 1 working day'",
+    """
+      start               Thu 2027-03-25
+        + 1 working day   Tue 2027-03-30  skips 2 holidays: 2027-03-26, 2027-03-29
+        + 1 day           Wed 2027-03-31
+        - 2 working days  Thu 2027-03-25  skips 2 holidays: 2027-03-26, 2027-03-29
+        - 1 working day   Wed 2027-03-24
+
+      Answer: Wed 2027-03-24
+      """,
+  )
+}
+
+test "a holiday that doesn't exist is refused" with scenarios {
+  expect_refusal(
+    "--holidays 2027-04-31 2027-01-01",
+    "--holidays: there is no such date as 2027-04-31",
+  )
+}

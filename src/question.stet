@@ -29,6 +29,17 @@ pub fn parse(text: Str) -> Question {
   :forward(chain)
 }
 
+// Reads dates that are separated by commas or whitespace.
+pub fn parse_dates(text: Str) -> List<Date> {
+  var input = scan.new(text), dates = List<Date>()
+  while input.skip_to_token() is not none {
+    dates.push(read_date(edit input))
+    _ = input.eat_token(",")
+  }
+
+  dates
+}
+
 // Says what should have come next, and quotes the rest of the input to show where.
 fn expected(input: Scanner, wanted: Str) -> Mistake {
   rest = input.rest.trim()

@@ -39,3 +39,9 @@ test "damaged text is read or refused, and never panics" (position: u8, inserted
   _ = mistake_in(whole[..at] + inserted + whole[at..])
   _ = mistake_in(whole[..at] + inserted)
 }
+
+test "a list of dates may use commas, spaces or lines" {
+  expect parse_dates("2027-12-25,2027-01-01, 2027-05-03\r\n2027-01-01\n").size == 4
+  expect parse_dates("").is_empty()
+  expect parse_dates("2027-12-25 Christmas") fails Mistake { .. }
+}

@@ -63,6 +63,15 @@ pub fn Calendar.plus_working_days(self, date: Date, count: Int) -> Date? {
   Date.from_day_number(days.first_where(first_day, last_day, each => @count_through(each) >= place))
 }
 
+// Lists the weekday holidays that a count of working days passes on its way from `from` to `to`,
+// in order of date. As in the count, `to` is included and `from` isn't.
+pub fn Calendar.holidays_passed(self, from: Date, to: Date) -> List<Date> {
+  start = from.day_number()
+  end = to.day_number()
+  passed = @holidays.filter(day => start < day <= end or end <= day < start)
+  passed.map(day => Date.from_day_number(day))
+}
+
 fn Calendar.count_through(self, day: Int) -> Size {
   require first_day - 1 <= day <= last_day
   claim result == @counted_through(day)
