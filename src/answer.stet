@@ -2,8 +2,9 @@
 import time { Date }
 import unicode
 import ./days
+import ./measure
 import ./question { Chain, Question }
-import ./steps { Move, Step }
+import ./steps { Move, Step, Unit }
 import ./workdays { Calendar }
 
 // A step went past one end of the calendar, so there's no answer.
@@ -15,10 +16,37 @@ type Working { calendar: read Calendar, rows: List<List<Text>> = [] }
 const weekday_names = ["Mon", "Tue", "Wed", "Thu", "Fri", "Sat", "Sun"]
 
 pub fn answer(question: Question, calendar: Calendar) -> Text {
-  :forward(chain) = question
   var working = Working { calendar }
-  end = working.follow("start", chain)
-  "{working.text()}\nAnswer: {dated(end)}\n"
+  result = match question {
+    :forward(chain) => dated(working.follow("start", chain))
+    :measure(unit, from, to) => working.measure(unit, from, to)
+  }
+
+  "{working.text()}\nAnswer: {result}\n"
+}
+
+// Adds the lines for both dates and for the measure between them, which it returns in words.
+fn Working.measure(edit self, unit: Unit, from_chain: Chain, to_chain: Chain) -> Text {
+  from = @follow("from", from_chain)
+  to = @follow("to", to_chain)
+  count = measure.between(from, to, unit, @calendar)
+  amount = amount_text(count, unit)
+  var row: List<Text> = ["measure", amount]
+  if unit is :working_days { row.append(@holiday_remark(from, to)) }
+  @rows.push(row)
+  if unit is :months { @account_for_months(from, count, to) }
+  amount
+}
+
+// Shows how the whole months, and any days left over, lead from one date to the other. A short
+// month can decide a measure too, and this is where it's seen.
+fn Working.account_for_months(edit self, from: Date, months: Int, to: Date) {
+  reached = from.plus_months(months) else panic("whole months end between the two dates")
+  @rows.push(["check", dated(from)])
+  @add_move(Move { step: :add(months, :months), from, to: reached })
+  if reached != to {
+    @add_move(Move { step: :add(time.days_between(reached, to), :days), from: reached, to })
+  }
 }
 
 // Adds a line for the start and for each step, and returns the date that they end on.
@@ -64,6 +92,11 @@ fn step_text(step: Step) -> Text {
     :add(count, unit) => "{if count < 0 { "-" } else { "+" }} {count.abs().with_noun(unit.noun)}"
     :end_of_month => "end of month"
   }
+}
+
+fn amount_text(count: Int, unit: Unit) -> Text {
+  noun = if unit is :months { "whole month" } else { unit.noun }
+  "{if count < 0 { "-" } else { "" }}{count.abs().with_noun(noun)}"
 }
 
 fn dated(date: Date) -> Text { "{weekday_names[date.weekday() - 1]} {date}" }

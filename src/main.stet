@@ -9,6 +9,7 @@ import ./workdays { Calendar }
 // Works out a date, and shows each step. Dates are written as YYYY-MM-DD.
 //
 //   datecalc '2027-01-31 + 1 month - 10 working days end of month'
+//   datecalc 'working days from 2027-01-04 to 2027-03-01'
 data Options {
   words: Words,
   holidays: List<Text>,  // days off besides Saturday and Sunday, separated by commas or spaces

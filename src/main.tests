@@ -89,3 +89,33 @@ test "a holiday that doesn't exist is refused" with scenarios {
     "--holidays: there is no such date as 2027-04-31",
   )
 }
+
+test "a measure shows the steps of both dates, and the holidays between them" with scenarios {
+  expect_output(
+    "--holidays 2027-01-01 'working days from 2026-12-01 end of month to 2027-01-08'",
+    """
+      from            Tue 2026-12-01
+        end of month  Thu 2026-12-31
+      to              Fri 2027-01-08
+      measure         5 working days  skips 1 holiday: 2027-01-01
+
+      Answer: 5 working days
+      """,
+  )
+}
+
+test "a measure in months shows a day that's pulled back, and the days left over" with scenarios {
+  expect_output(
+    "months from 2027-03-31 to 2027-02-20",
+    """
+      from         Wed 2027-03-31
+      to           Sat 2027-02-20
+      measure      -1 whole month
+      check        Wed 2027-03-31
+        - 1 month  Sun 2027-02-28  pulled back from day 31: February 2027 has only 28 days
+        - 8 days   Sat 2027-02-20
+
+      Answer: -1 whole month
+      """,
+  )
+}

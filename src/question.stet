@@ -1,6 +1,6 @@
 // What the user can ask, and how it's read from text.
 //
-//     question = chain
+//     question = chain | unit "from" chain "to" chain
 //     chain    = DATE step*
 //     step     = ("+" | "-") NUMBER unit | "end of month"
 //     unit     = "days" | "working days" | "months"
@@ -10,7 +10,7 @@ import ./steps { Step, Unit }
 
 pub data Chain { start: Date, steps: List<Step> }
 
-pub type Question = forward(Chain)
+pub type Question = forward(Chain) | measure(Unit, from: Chain, to: Chain)
 
 pub data Mistake { message: Text }
 
@@ -21,12 +21,17 @@ const date_characters = ascii_set("0123456789-")
 pub fn parse(text: Str) -> Question {
   lowered = text.lower_ascii()
   var input = scan.new(lowered)
-  chain = read_chain(edit input)
+  question = if eat_unit(edit input) is some(unit) {
+    read_measure(edit input, unit)
+  } else {
+    :forward(read_chain(edit input))
+  }
+
   if input.skip_to_token() is not none {
     fail expected(input, "a step, such as + 3 days or end of month")
   }
 
-  :forward(chain)
+  question
 }
 
 // Reads dates that are separated by commas or whitespace.
@@ -45,6 +50,13 @@ fn expected(input: Scanner, wanted: Str) -> Mistake {
   rest = input.rest.trim()
   place = if rest.is_empty() { "the end" } else { "\"{rest}\"" }
   Mistake { message: "expected {wanted}, at {place}" }
+}
+
+fn read_measure(edit input: Scanner, unit: Unit) -> Question {
+  if not eat_phrase(edit input, "from") { fail expected(input, "the word from") }
+  from = read_chain(edit input)
+  if not eat_phrase(edit input, "to") { fail expected(input, "a step or the word to") }
+  :measure(unit, from, read_chain(edit input))
 }
 
 fn read_chain(edit input: Scanner) -> Chain {

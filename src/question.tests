@@ -45,3 +45,12 @@ test "a list of dates may use commas, spaces or lines" {
   expect parse_dates("").is_empty()
   expect parse_dates("2027-12-25 Christmas") fails Mistake { .. }
 }
+
+test "a measure has a unit and two dates, each with its own steps" {
+  from = Chain { start: date("2027-01-01"), steps: [:end_of_month] }
+  to = Chain { start: date("2027-06-01"), steps: [:add(1, :days)] }
+  expect parse("working days from 2027-01-01 end of month to 2027-06-01 + 1 day")
+    == :measure(:working_days, from, to)
+  expect mistake_in("days 2027-01-01") == `expected the word from, at "2027-01-01"`
+  expect mistake_in("days from 2027-01-01") == "expected a step or the word to, at the end"
+}

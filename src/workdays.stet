@@ -63,6 +63,21 @@ pub fn Calendar.plus_working_days(self, date: Date, count: Int) -> Date? {
   Date.from_day_number(days.first_where(first_day, last_day, each => @count_through(each) >= place))
 }
 
+// Counts the working days on the way from `from` to `to`, including `to` and not `from`. The count
+// is negative if `to` is earlier.
+pub fn Calendar.working_days_between(self, from: Date, to: Date) -> Int {
+  claim never panics
+  spec start = time.epoch_day(from)
+  spec end = time.epoch_day(to)
+  claim if start <= end { result == @counted_through(end) - @counted_through(start) }
+  claim if end < start {
+    result == @counted_through(end - 1) - @counted_through(start - 1)
+  }
+
+  shift = if to.is_before(from) { 1 } else { 0 }
+  @count_through(to.day_number() - shift) - @count_through(from.day_number() - shift)
+}
+
 // Lists the weekday holidays that a count of working days passes on its way from `from` to `to`,
 // in order of date. As in the count, `to` is included and `from` isn't.
 pub fn Calendar.holidays_passed(self, from: Date, to: Date) -> List<Date> {

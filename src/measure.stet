@@ -1,0 +1,41 @@
+// Measures from one date to another, in a way that agrees with adding.
+import time { Date }
+import ./steps { Step, Unit }
+import ./workdays { Calendar }
+
+// Returns how many whole units lie from `from` to `to`, which is negative if `to` is earlier.
+pub fn between(from: Date, to: Date, unit: Unit, calendar: Calendar) -> Int {
+  claim never panics
+
+  match unit {
+    :days => to.day_number() - from.day_number()
+    :working_days => calendar.working_days_between(from, to)
+    :months => months_between(from, to)
+  }
+}
+
+// The most months that can be added to `from`, or taken from it, without passing `to`. Unlike
+// `Date.months_until`, this counts January 31 to February 28 as a month, since adding does.
+fn months_between(from: Date, to: Date) -> Int {
+  months = (to.year - from.year) * 12 + to.month - from.month
+  landing_day = min(from.day, time.days_in_month(to.year, to.month))
+  if months > 0 and landing_day > to.day { return months - 1 }
+  if months < 0 and landing_day < to.day { return months + 1 }
+  months
+}
+
+// Measuring to where a step landed gives that step's count.
+pub proof fn agrees_with_adding(from: Date, count: Int, unit: Unit, calendar: Calendar) {
+  claim if Step.add(count, unit).apply(from, calendar) is :on(to) {
+    between(from, to, unit, calendar) == count
+  }
+}
+
+// A measure never overstates: adding it doesn't pass the second date, and one more unit would.
+pub proof fn whole_months_fit(from: Date, to: Date, calendar: Calendar) {
+  spec months = between(from, to, :months, calendar)
+  claim from.plus_months(months) is some(reached)
+    and (from <= reached <= to or to <= reached <= from)
+  claim if from <= to and from.plus_months(months + 1) is some(further) { further > to }
+  claim if to <= from and from.plus_months(months - 1) is some(further) { further < to }
+}
