@@ -91,8 +91,12 @@ pub fn Move.is_pulled_back(self) -> Bool {
 // What "in written order" means: the last step is applied to the result of those before it.
 pub spec fn landing_after(start: Date, steps: [Step], calendar: Calendar) -> Landing {
   last = steps.last() else return :on(start)
-  before = landing_after(start, steps[..steps.size - 1], calendar)
-  if before is :on(date) { last.apply(date, calendar) } else { before }
+  landing_after(start, steps[..steps.size - 1], calendar).then(last, calendar)
+}
+
+spec fn Landing.then(self, step: Step, calendar: Calendar) -> Landing {
+  opaque
+  if self is :on(date) { step.apply(date, calendar) } else { self }
 }
 
 // Whether `move` is the step at position `at`, taken from where the steps before it ended.
@@ -134,4 +138,52 @@ pub fn walk(start: Date, steps: [Step], calendar: Calendar) -> Walk {
   }
 
   Walk { moves, end: :on(date) }
+}
+
+// Puts landings in order of time.
+pub spec fn Landing.place(self) -> Int {
+  claim days.first_day - 1 <= result <= days.last_day + 1
+  claim (self is :on(_)) == (days.first_day <= result <= days.last_day)
+
+  match self {
+    :before_calendar => days.first_day - 1
+    :on(date) => time.epoch_day(date)
+    :after_calendar => days.last_day + 1
+  }
+}
+
+// A later start never ends earlier. The backward search depends on this.
+pub proof fn steps_keep_order(early: Date, late: Date, steps: [Step], calendar: Calendar) {
+  require early <= late
+  claim landing_after(early, steps, calendar).place()
+    <= landing_after(late, steps, calendar).place()
+
+  if steps.last() is some(last) {
+    before = steps[..steps.size - 1]
+    steps_keep_order(early, late, before, calendar)
+    a = landing_after(early, before, calendar)
+    b = landing_after(late, before, calendar)
+    one_more_keeps_order(a, b, last, calendar)
+  }
+}
+
+proof fn one_more_keeps_order(early: Landing, late: Landing, step: Step, calendar: Calendar) {
+  require early.place() <= late.place()
+  claim early.then(step, calendar).place() <= late.then(step, calendar).place()
+
+  if early is :on(a) and late is :on(b) { step_keeps_order(a, b, step, calendar) }
+}
+
+proof fn step_keeps_order(early: Date, late: Date, step: Step, calendar: Calendar) {
+  require early <= late
+  claim step.apply(early, calendar).place() <= step.apply(late, calendar).place()
+
+  time.epoch_day_is_monotonic(late, early)
+  if step is :add(count, :working_days) {
+    workdays.adding_keeps_order(calendar, early, late, count)
+  }
+
+  if step.apply(early, calendar) is :on(a) and step.apply(late, calendar) is :on(b) {
+    time.epoch_day_is_monotonic(b, a)
+  }
 }

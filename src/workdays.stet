@@ -134,3 +134,34 @@ proof fn one_more_day(holidays: [DayNumber], day: Int) {
 
   if holidays.size > 0 { one_more_day(holidays[..holidays.size - 1], day) }
 }
+
+pub proof fn count_never_falls(calendar: Calendar, early: Int, late: Int) {
+  claim if early <= late {
+    calendar.counted_through(early) <= calendar.counted_through(late)
+  }
+
+  decreases late - early
+
+  if early < late { count_never_falls(calendar, early, late - 1) }
+}
+
+pub proof fn adding_keeps_order(calendar: Calendar, early: Date, late: Date, count: Int) {
+  require early <= late
+
+  spec a = calendar.plus_working_days(early, count)
+  spec b = calendar.plus_working_days(late, count)
+  claim if a is some(first) and b is some(second) { first <= second }
+  claim if count >= 0 and a is none { b is none }
+  claim if count <= 0 and b is none { a is none }
+
+  count_never_falls(calendar, time.epoch_day(early), time.epoch_day(late))
+  count_never_falls(calendar, time.epoch_day(early) - 1, time.epoch_day(late) - 1)
+  count_never_falls(calendar, time.epoch_day(late) - 1, last_day)
+  if b is some(second) {
+    count_never_falls(calendar, time.epoch_day(second), last_day)
+  }
+
+  if a is some(first) and b is some(second) {
+    count_never_falls(calendar, time.epoch_day(second), time.epoch_day(first) - 1)
+  }
+}

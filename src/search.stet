@@ -1,0 +1,87 @@
+// Solves backward: finds every start in a range that meets a goal.
+//
+// No step ever takes a later start to an earlier result. So the starts that fall short come first,
+// then those that fit, and then those that overshoot, and two binary searches find the borders.
+// A new kind of step has to keep that order, and `steps.steps_keep_order` proves that it does.
+import time { Date }
+import ./days
+import ./steps { Landing, Step }
+import ./workdays { Calendar }
+
+// A start that's somewhere from `first` to `last`, and the steps that were taken from it.
+pub data Unknown { first: Date, last: Date, steps: List<Step> } where first <= last
+
+// What has to be true of the date where the steps end.
+pub type Goal = lands_on(Date)
+
+spec fn Goal.is_met(self, end: Date, _calendar: Calendar) -> Bool {
+  match self {
+    :lands_on(due) => end == due
+  }
+}
+
+spec fn fits(start: Date, unknown: Unknown, goal: Goal, calendar: Calendar) -> Bool {
+  steps.landing_after(start, unknown.steps, calendar) is :on(end) and goal.is_met(end, calendar)
+}
+
+pub fn starts(unknown: Unknown, goal: Goal, calendar: Calendar) -> List<Date> {
+  // Every date in range that fits is listed, and no other.
+  claim every start: Date {
+    result.has(start)
+      == (unknown.first <= start <= unknown.last and fits(start, unknown, goal, calendar))
+  }
+
+  // Each is listed once, and the earliest comes first.
+  claim every at in 1..result.size { result[at - 1] < result[at] }
+
+  from = unknown.first.day_number()
+  until = unknown.last.day_number() + 1
+  low = days.first_where(from, until, day => miss_from(day, unknown.steps, goal, calendar) >= 0)
+  high = days.first_where(low, until, day => miss_from(day, unknown.steps, goal, calendar) > 0)
+  prove every start: Date {
+    (low <= time.epoch_day(start) < high)
+      == (unknown.first <= start <= unknown.last and fits(start, unknown, goal, calendar))
+  } by {
+    time.epoch_day_round_trip(start)
+    misses_keep_order(time.epoch_day(start), low - 1, unknown.steps, goal, calendar)
+    misses_keep_order(low, time.epoch_day(start), unknown.steps, goal, calendar)
+    misses_keep_order(time.epoch_day(start), high - 1, unknown.steps, goal, calendar)
+    misses_keep_order(high, time.epoch_day(start), unknown.steps, goal, calendar)
+  }
+
+  if low == high { return [] }
+  Date.from_day_number(low).through(Date.from_day_number(high - 1))
+}
+
+fn miss_from(day: time.DayNumber, taken: [Step], goal: Goal, calendar: Calendar) -> Int {
+  claim result
+    == goal.miss(steps.landing_after(time.date_of_epoch_day(day), taken, calendar), calendar)
+
+  goal.miss(steps.walk(Date.from_day_number(day), taken, calendar).end, calendar)
+}
+
+// Returns -1 if the steps ended too early for this goal, 1 if too late, and 0 if they met it.
+fn Goal.miss(self, landing: Landing, calendar: Calendar) -> Int {
+  claim never panics
+  claim (result == 0) == (landing is :on(end) and @is_met(end, calendar))
+
+  :on(end) = landing else return if landing is :before_calendar { -1 } else { 1 }
+  match self {
+    :lands_on(due) => end.compare(due)
+  }
+}
+
+proof fn misses_keep_order(early: Int, late: Int, taken: [Step], goal: Goal, calendar: Calendar) {
+  spec a = time.date_of_epoch_day(early)
+  spec b = time.date_of_epoch_day(late)
+  claim if early <= late {
+    goal.miss(steps.landing_after(a, taken, calendar), calendar)
+      <= goal.miss(steps.landing_after(b, taken, calendar), calendar)
+  }
+
+  if early <= late {
+    time.date_round_trip_from_day(early)
+    time.date_round_trip_from_day(late)
+    steps.steps_keep_order(a, b, taken, calendar)
+  }
+}
