@@ -23,3 +23,5 @@
 - Words may be in either case, and a unit may be singular or plural whatever its count.
 - A measure back in time isn't always the opposite of the one forward. Friday to Saturday is 0
   working days, but Saturday to Friday is -1, because Saturday - 1 working day is Friday.
+- A start whose steps leave the years 0000 to 9999 has no result, even if later steps would come
+  back. Going forward that's an error, and going backward it's a start that doesn't fit.

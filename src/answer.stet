@@ -4,8 +4,12 @@ import unicode
 import ./days
 import ./measure
 import ./question { Chain, Question }
+import ./search { Unknown }
 import ./steps { Move, Step, Unit }
 import ./workdays { Calendar }
+
+// `is_found` is false if the question was a backward one, and no start fits.
+pub data Answer { text: Text, is_found: Bool }
 
 // A step went past one end of the calendar, so there's no answer.
 pub data OffCalendar { message: Text }
@@ -15,14 +19,51 @@ type Working { calendar: read Calendar, rows: List<List<Text>> = [] }
 
 const weekday_names = ["Mon", "Tue", "Wed", "Thu", "Fri", "Sat", "Sun"]
 
-pub fn answer(question: Question, calendar: Calendar) -> Text {
-  var working = Working { calendar }
-  result = match question {
-    :forward(chain) => dated(working.follow("start", chain))
-    :measure(unit, from, to) => working.measure(unit, from, to)
+pub fn answer(question: Question, calendar: Calendar) -> Answer {
+  match question {
+    :forward(chain) => {
+      var working = Working { calendar }
+      end = working.follow("start", chain)
+      working.conclude(dated(end))
+    }
+    :measure(unit, from, to) => {
+      var working = Working { calendar }
+      amount = working.measure(unit, from, to)
+      working.conclude(amount)
+    }
+    :find_start(unknown, due) => {
+      starts = search.starts(unknown, :lands_on(due), calendar)
+      list_starts(starts, unknown, dated(due), calendar, (edit working, chain) => {
+        _ = working.follow("start", chain)
+      })
+    }
+  }
+}
+
+fn Working.conclude(self, conclusion: Str) -> Answer {
+  Answer { text: "{@text()}\nAnswer: {conclusion}\n", is_found: true }
+}
+
+// Shows the forward working of each start, which `show` adds, and then lists them.
+fn list_starts(
+  starts: [Date],
+  unknown: Unknown,
+  wanted: Str,
+  calendar: Calendar,
+  show: fn(edit Working, Chain) fails OffCalendar,
+) -> Answer {
+  var text = ""
+  for start in starts {
+    var working = Working { calendar }
+    show(edit working, Chain { start, steps: unknown.steps })
+    text.add("{working.text()}\n")
   }
 
-  "{working.text()}\nAnswer: {result}\n"
+  count = if starts.is_empty() { "no start" } else { starts.size.with_noun("start") }
+  verb = if starts.size > 1 { "give" } else { "gives" }
+  text.add("Answer: {count} from {unknown.first} to {unknown.last} {verb} {wanted}\n")
+  for start in starts { text.add("  {dated(start)}\n") }
+  Answer { text, is_found: not starts.is_empty() }
 }
 
 // Adds the lines for both dates and for the measure between them, which it returns in words.

@@ -6,10 +6,11 @@ import ./answer { OffCalendar }
 import ./question { Mistake }
 import ./workdays { Calendar }
 
-// Works out a date, and shows each step. Dates are written as YYYY-MM-DD.
+// Works out a date, or the starts that lead to one, and shows each step.
 //
 //   datecalc '2027-01-31 + 1 month - 10 working days end of month'
 //   datecalc 'working days from 2027-01-04 to 2027-03-01'
+//   datecalc '? in 2027-01-01..2027-06-30 + 1 month = 2027-02-28'
 data Options {
   words: Words,
   holidays: List<Text>,  // days off besides Saturday and Sunday, separated by commas or spaces
@@ -29,6 +30,6 @@ fn main() -> u8 {
 
   asked = question.parse(options.words.join(" ")) catch e { return refuse(e.message) }
   reply = answer.answer(asked, Calendar(holidays)) catch e { return refuse(e.message) }
-  io.write_stdout(reply) catch e { return io.report(3, "datecalc: the output was lost: {e}") }
-  0
+  io.write_stdout(reply.text) catch e { return io.report(3, "datecalc: the output was lost: {e}") }
+  if reply.is_found { 0 } else { 1 }
 }

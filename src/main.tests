@@ -119,3 +119,27 @@ test "a measure in months shows a day that's pulled back, and the days left over
       """,
   )
 }
+
+test "going backward, each start is listed with its working" with scenarios {
+  expect_output(
+    "'? in 2027 + 1 month + 1 day = 2027-05-01'",
+    """
+      start        Tue 2027-03-30
+        + 1 month  Fri 2027-04-30
+        + 1 day    Sat 2027-05-01
+
+      start        Wed 2027-03-31
+        + 1 month  Fri 2027-04-30  pulled back from day 31: April 2027 has only 30 days
+        + 1 day    Sat 2027-05-01
+
+      Answer: 2 starts from 2027-01-01 to 2027-12-31 give Sat 2027-05-01
+        Tue 2027-03-30
+        Wed 2027-03-31
+      """,
+  )
+}
+
+test "if no start fits, it says so and exits with 1" with scenarios {
+  stdout = "Answer: no start from 2027-01-01 to 2027-12-31 gives Tue 2027-03-30\n"
+  expect_run("'? in 2027 + 1 month = 2027-03-30'", CommandResult { exit_code: 1, stdout })
+}

@@ -1,16 +1,24 @@
 // What the user can ask, and how it's read from text.
 //
-//     question = chain | unit "from" chain "to" chain
+//     question = chain
+//              | unknown "=" DATE
+//              | unit "from" chain "to" chain
 //     chain    = DATE step*
+//     unknown  = "?" "in" period (".." period)? step*
+//     period   = YEAR | MONTH | DATE
 //     step     = ("+" | "-") NUMBER unit | "end of month"
 //     unit     = "days" | "working days" | "months"
 import scan { Scanner }
 import time { Date }
+import ./search { Unknown }
 import ./steps { Step, Unit }
 
 pub data Chain { start: Date, steps: List<Step> }
 
-pub type Question = forward(Chain) | measure(Unit, from: Chain, to: Chain)
+pub type Question =
+  | forward(Chain)
+  | measure(Unit, from: Chain, to: Chain)
+  | find_start(Unknown, due: Date)
 
 pub data Mistake { message: Text }
 
@@ -24,14 +32,19 @@ pub fn parse(text: Str) -> Question {
   question = if eat_unit(edit input) is some(unit) {
     read_measure(edit input, unit)
   } else {
-    :forward(read_chain(edit input))
+    read_date_question(edit input)
   }
 
-  if input.skip_to_token() is not none {
-    fail expected(input, "a step, such as + 3 days or end of month")
+  next = input.skip_to_token() else return question
+  if question is not (:forward(_) | :measure(..)) {
+    fail expected(input, "nothing after the result")
   }
 
-  question
+  if next == '=' {
+    fail Mistake { message: "a result after = needs a ? in place of a starting date" }
+  }
+
+  fail expected(input, "a step, such as + 3 days or end of month")
 }
 
 // Reads dates that are separated by commas or whitespace.
@@ -59,6 +72,43 @@ fn read_measure(edit input: Scanner, unit: Unit) -> Question {
   :measure(unit, from, read_chain(edit input))
 }
 
+fn read_date_question(edit input: Scanner) -> Question {
+  if not input.eat_token("?") { return :forward(read_chain(edit input)) }
+  unknown = read_unknown(edit input)
+  if not input.eat_token("=") { fail expected(input, "a step, or = and the result") }
+  :find_start(unknown, read_date(edit input))
+}
+
+// Reads what follows a question mark.
+fn read_unknown(edit input: Scanner) -> Unknown {
+  if not eat_phrase(edit input, "in") {
+    fail expected(input, "a search range after ?, such as in 2027-01-01..2027-06-30")
+  }
+
+  (first, period_end) = read_period(edit input)
+  last = if input.eat_token("..") { read_period(edit input).1 } else { period_end }
+  if last < first {
+    fail Mistake { message: "the range from {first} to {last} ends before it begins" }
+  }
+
+  Unknown { first, last, steps: read_steps(edit input) }
+}
+
+// Reads a year, a month or a day, and returns its first and last dates.
+fn read_period(edit input: Scanner) -> (Date, Date) {
+  before = input
+  word = input.eat_word(date_characters)
+  (first, last) = match word.size {
+    4 => (Date.parse("{word}-01-01"), Date.parse("{word}-12-31"))
+    7 => (Date.parse("{word}-01"), time.YearMonth.parse(word)?.last_day())
+    10 => (Date.parse(word), Date.parse(word))
+    else => fail expected(before, "YYYY, YYYY-MM or YYYY-MM-DD")
+  }
+
+  (some(from), some(to)) = (first, last) else fail no_such_date(word)
+  (from, to)
+}
+
 fn read_chain(edit input: Scanner) -> Chain {
   start = read_date(edit input)
   Chain { start, steps: read_steps(edit input) }
@@ -68,8 +118,10 @@ fn read_date(edit input: Scanner) -> Date {
   before = input
   word = input.eat_word(date_characters)
   if word.size != 10 { fail expected(before, "a date, written as YYYY-MM-DD") }
-  Date.parse(word) else fail Mistake { message: "there is no such date as {word}" }
+  Date.parse(word) else fail no_such_date(word)
 }
+
+fn no_such_date(word: Str) -> Mistake { Mistake { message: "there is no such date as {word}" } }
 
 fn read_steps(edit input: Scanner) -> List<Step> {
   var found = List<Step>()

@@ -54,3 +54,30 @@ test "a measure has a unit and two dates, each with its own steps" {
   expect mistake_in("days 2027-01-01") == `expected the word from, at "2027-01-01"`
   expect mistake_in("days from 2027-01-01") == "expected a step or the word to, at the end"
 }
+
+fn range_in(text: Str) -> Text {
+  :find_start(unknown, _) = parse("? in {text} - 1 day = 2027-01-01") else panic("not backward")
+  "{unknown.first} {unknown.last}"
+}
+
+test "a range is made of days, months or years" {
+  expect range_in("2027-01-05..2027-02-07") == "2027-01-05 2027-02-07"
+  expect range_in("2027-01-05") == "2027-01-05 2027-01-05"
+  expect range_in("2028-02") == "2028-02-01 2028-02-29"
+  expect range_in("2027") == "2027-01-01 2027-12-31"
+  expect range_in("2026 .. 2027-04") == "2026-01-01 2027-04-30"
+}
+
+test "a question mark needs a range and a result, and a result needs a question mark" {
+  expect mistake_in("? = 2027-01-01")
+    == `expected a search range after ?, such as in 2027-01-01..2027-06-30, at "= 2027-01-01"`
+  expect mistake_in("? in 27") == `expected YYYY, YYYY-MM or YYYY-MM-DD, at "27"`
+  expect mistake_in("? in 2027-13") == "there is no such date as 2027-13"
+  expect mistake_in("? in 2028..2027")
+    == "the range from 2028-01-01 to 2027-12-31 ends before it begins"
+  expect mistake_in("? in 2027 + 1 day") == "expected a step, or = and the result, at the end"
+  expect mistake_in("? in 2027 = 2027-01-01 + 1 day")
+    == `expected nothing after the result, at "+ 1 day"`
+  expect mistake_in("2027-01-01 = 2027-01-01")
+    == "a result after = needs a ? in place of a starting date"
+}
