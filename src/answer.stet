@@ -37,7 +37,24 @@ pub fn answer(question: Question, calendar: Calendar) -> Answer {
         _ = working.follow("start", chain)
       })
     }
+    :find_from(unit, unknown, to, count) => {
+      starts = search.starts(unknown, :measures_to(end_of(to, calendar), unit, count), calendar)
+      list_starts(starts, unknown, amount_text(count, unit), calendar, (edit working, chain) => {
+        _ = working.measure(unit, chain, to)
+      })
+    }
+    :find_to(unit, from, unknown, count) => {
+      starts = search.starts(unknown, :measures_from(end_of(from, calendar), unit, count), calendar)
+      list_starts(starts, unknown, amount_text(count, unit), calendar, (edit working, chain) => {
+        _ = working.measure(unit, from, chain)
+      })
+    }
   }
+}
+
+fn end_of(chain: Chain, calendar: Calendar) -> Date {
+  var working = Working { calendar }
+  working.follow("start", chain)
 }
 
 fn Working.conclude(self, conclusion: Str) -> Answer {

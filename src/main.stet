@@ -11,6 +11,7 @@ import ./workdays { Calendar }
 //   datecalc '2027-01-31 + 1 month - 10 working days end of month'
 //   datecalc 'working days from 2027-01-04 to 2027-03-01'
 //   datecalc '? in 2027-01-01..2027-06-30 + 1 month = 2027-02-28'
+//   datecalc 'working days from ? in 2027 to 2027-03-01 = 10'
 data Options {
   words: Words,
   holidays: List<Text>,  // days off besides Saturday and Sunday, separated by commas or spaces

@@ -143,3 +143,33 @@ test "if no start fits, it says so and exits with 1" with scenarios {
   stdout = "Answer: no start from 2027-01-01 to 2027-12-31 gives Tue 2027-03-30\n"
   expect_run("'? in 2027 + 1 month = 2027-03-30'", CommandResult { exit_code: 1, stdout })
 }
+
+test "the first date of a measure can be unknown" with scenarios {
+  expect_output(
+    "'days from ? in 2027-03-31..2027-12 - 1 month to 2027-03-02 - 1 day = 1'",
+    """
+      from         Wed 2027-03-31
+        - 1 month  Sun 2027-02-28  pulled back from day 31: February 2027 has only 28 days
+      to           Tue 2027-03-02
+        - 1 day    Mon 2027-03-01
+      measure      1 day
+
+      Answer: 1 start from 2027-03-31 to 2027-12-31 gives 1 day
+        Wed 2027-03-31
+      """,
+  )
+}
+
+test "the second date of a measure can be unknown" with scenarios {
+  expect_output(
+    "'working days from 2027-01-11 to ? in 2027 = -1'",
+    """
+      from     Mon 2027-01-11
+      to       Fri 2027-01-08
+      measure  -1 working day
+
+      Answer: 1 start from 2027-01-01 to 2027-12-31 gives -1 working day
+        Fri 2027-01-08
+      """,
+  )
+}

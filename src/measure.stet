@@ -39,3 +39,14 @@ pub proof fn whole_months_fit(from: Date, to: Date, calendar: Calendar) {
   claim if from <= to and from.plus_months(months + 1) is some(further) { further > to }
   claim if to <= from and from.plus_months(months - 1) is some(further) { further < to }
 }
+
+// Moving the second date later never shrinks a measure, and moving the first later never grows it.
+// The backward search depends on this.
+pub proof fn keeps_order(early: Date, late: Date, other: Date, unit: Unit, calendar: Calendar) {
+  require early <= late
+  claim between(other, early, unit, calendar) <= between(other, late, unit, calendar)
+  claim between(early, other, unit, calendar) >= between(late, other, unit, calendar)
+
+  time.epoch_day_is_monotonic(late, early)
+  if unit is :working_days { workdays.counting_keeps_order(calendar, early, late, other) }
+}

@@ -3,9 +3,12 @@
 //     question = chain
 //              | unknown "=" DATE
 //              | unit "from" chain "to" chain
+//              | unit "from" unknown "to" chain "=" amount
+//              | unit "from" chain "to" unknown "=" amount
 //     chain    = DATE step*
 //     unknown  = "?" "in" period (".." period)? step*
 //     period   = YEAR | MONTH | DATE
+//     amount   = "-"? NUMBER unit?
 //     step     = ("+" | "-") NUMBER unit | "end of month"
 //     unit     = "days" | "working days" | "months"
 import scan { Scanner }
@@ -19,6 +22,10 @@ pub type Question =
   | forward(Chain)
   | measure(Unit, from: Chain, to: Chain)
   | find_start(Unknown, due: Date)
+  | find_from(Unit, from: Unknown, to: Chain, count: Int)
+  | find_to(Unit, from: Chain, to: Unknown, count: Int)
+
+type Side = known(Chain) | unknown(Unknown)
 
 pub data Mistake { message: Text }
 
@@ -65,18 +72,50 @@ fn expected(input: Scanner, wanted: Str) -> Mistake {
   Mistake { message: "expected {wanted}, at {place}" }
 }
 
-fn read_measure(edit input: Scanner, unit: Unit) -> Question {
-  if not eat_phrase(edit input, "from") { fail expected(input, "the word from") }
-  from = read_chain(edit input)
-  if not eat_phrase(edit input, "to") { fail expected(input, "a step or the word to") }
-  :measure(unit, from, read_chain(edit input))
+fn read_date_question(edit input: Scanner) -> Question {
+  match read_side(edit input) {
+    :known(chain) => :forward(chain)
+    :unknown(unknown) => {
+      read_equals(edit input)
+      :find_start(unknown, read_date(edit input))
+    }
+  }
 }
 
-fn read_date_question(edit input: Scanner) -> Question {
-  if not input.eat_token("?") { return :forward(read_chain(edit input)) }
-  unknown = read_unknown(edit input)
+fn read_measure(edit input: Scanner, unit: Unit) -> Question {
+  if not eat_phrase(edit input, "from") { fail expected(input, "the word from") }
+  first = read_side(edit input)
+  if not eat_phrase(edit input, "to") { fail expected(input, "a step or the word to") }
+  match (first, read_side(edit input)) {
+    (:known(from), :known(to)) => :measure(unit, from, to)
+    (:unknown(from), :known(to)) => :find_from(unit, from, to, read_amount(edit input, unit))
+    (:known(from), :unknown(to)) => :find_to(unit, from, to, read_amount(edit input, unit))
+    (:unknown(_), :unknown(_)) => fail Mistake { message: "only one of the dates can be a ?" }
+  }
+}
+
+// Reads the result of a measure, which may repeat its unit, as in = -3 or = -3 days.
+fn read_amount(edit input: Scanner, unit: Unit) -> Int {
+  read_equals(edit input)
+  is_negative = input.eat_token("-")
+  count = read_number(edit input)
+  if eat_unit(edit input) is some(other) and other != unit {
+    fail Mistake { message: "the measure is in {unit.noun}s, but its result is in {other.noun}s" }
+  }
+
+  if is_negative { -count } else { count }
+}
+
+fn read_equals(edit input: Scanner) {
   if not input.eat_token("=") { fail expected(input, "a step, or = and the result") }
-  :find_start(unknown, read_date(edit input))
+}
+
+fn read_side(edit input: Scanner) -> Side {
+  if input.eat_token("?") {
+    :unknown(read_unknown(edit input))
+  } else {
+    :known(read_chain(edit input))
+  }
 }
 
 // Reads what follows a question mark.

@@ -34,7 +34,7 @@ test "a step that isn't understood is refused" {
 }
 
 test "damaged text is read or refused, and never panics" (position: u8, inserted: Text) {
-  whole = "2027-01-31 + 1 month - 20 working days end of month"
+  whole = "months from ? in 2026..2027-02 + 1 day to 2027-01-31 - 20 working days end of month = 3"
   at = Int(position) % whole.size
   _ = mistake_in(whole[..at] + inserted + whole[at..])
   _ = mistake_in(whole[..at] + inserted)
@@ -80,4 +80,12 @@ test "a question mark needs a range and a result, and a result needs a question 
     == `expected nothing after the result, at "+ 1 day"`
   expect mistake_in("2027-01-01 = 2027-01-01")
     == "a result after = needs a ? in place of a starting date"
+}
+
+test "a measure has at most one unknown, and a result in its own unit" {
+  expect parse("days from ? in 2027 to 2027-01-01 = -3 days") is :find_from(:days, _, _, -3)
+  expect parse("months from 2027-01-01 to ? in 2027 = 3") is :find_to(:months, _, _, 3)
+  expect mistake_in("days from ? in 2027 to ? in 2027 = 3") == "only one of the dates can be a ?"
+  expect mistake_in("days from ? in 2027 to 2027-01-01 = 3 working days")
+    == "the measure is in days, but its result is in working days"
 }

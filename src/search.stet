@@ -5,18 +5,24 @@
 // A new kind of step has to keep that order, and `steps.steps_keep_order` proves that it does.
 import time { Date }
 import ./days
-import ./steps { Landing, Step }
+import ./measure
+import ./steps { Landing, Step, Unit }
 import ./workdays { Calendar }
 
 // A start that's somewhere from `first` to `last`, and the steps that were taken from it.
 pub data Unknown { first: Date, last: Date, steps: List<Step> } where first <= last
 
 // What has to be true of the date where the steps end.
-pub type Goal = lands_on(Date)
+pub type Goal =
+  | lands_on(Date)
+  | measures_to(to: Date, Unit, count: Int)      // Measuring from there to `to` gives `count`.
+  | measures_from(from: Date, Unit, count: Int)  // Measuring from `from` to there gives `count`.
 
-spec fn Goal.is_met(self, end: Date, _calendar: Calendar) -> Bool {
+spec fn Goal.is_met(self, end: Date, calendar: Calendar) -> Bool {
   match self {
     :lands_on(due) => end == due
+    :measures_to(to, unit, count) => measure.between(end, to, unit, calendar) == count
+    :measures_from(from, unit, count) => measure.between(from, end, unit, calendar) == count
   }
 }
 
@@ -68,7 +74,13 @@ fn Goal.miss(self, landing: Landing, calendar: Calendar) -> Int {
   :on(end) = landing else return if landing is :before_calendar { -1 } else { 1 }
   match self {
     :lands_on(due) => end.compare(due)
+    :measures_to(to, unit, count) => compare(count, measure.between(end, to, unit, calendar))
+    :measures_from(from, unit, count) => compare(measure.between(from, end, unit, calendar), count)
   }
+}
+
+fn compare(a: Int, b: Int) -> Int {
+  if a < b { -1 } else if a > b { 1 } else { 0 }
 }
 
 proof fn misses_keep_order(early: Int, late: Int, taken: [Step], goal: Goal, calendar: Calendar) {
@@ -83,5 +95,24 @@ proof fn misses_keep_order(early: Int, late: Int, taken: [Step], goal: Goal, cal
     time.date_round_trip_from_day(early)
     time.date_round_trip_from_day(late)
     steps.steps_keep_order(a, b, taken, calendar)
+    goal_keeps_order(
+      steps.landing_after(a, taken, calendar),
+      steps.landing_after(b, taken, calendar),
+      goal,
+      calendar,
+    )
+  }
+}
+
+proof fn goal_keeps_order(early: Landing, late: Landing, goal: Goal, calendar: Calendar) {
+  require early.place() <= late.place()
+  claim goal.miss(early, calendar) <= goal.miss(late, calendar)
+
+  if early is :on(a) and late is :on(b) {
+    match goal {
+      :lands_on(_) => {}
+      :measures_to(other, unit, _) | :measures_from(other, unit, _) =>
+        measure.keeps_order(a, b, other, unit, calendar)
+    }
   }
 }

@@ -135,7 +135,7 @@ proof fn one_more_day(holidays: [DayNumber], day: Int) {
   if holidays.size > 0 { one_more_day(holidays[..holidays.size - 1], day) }
 }
 
-pub proof fn count_never_falls(calendar: Calendar, early: Int, late: Int) {
+proof fn count_never_falls(calendar: Calendar, early: Int, late: Int) {
   claim if early <= late {
     calendar.counted_through(early) <= calendar.counted_through(late)
   }
@@ -164,4 +164,20 @@ pub proof fn adding_keeps_order(calendar: Calendar, early: Date, late: Date, cou
   if a is some(first) and b is some(second) {
     count_never_falls(calendar, time.epoch_day(second), time.epoch_day(first) - 1)
   }
+}
+
+pub proof fn counting_keeps_order(calendar: Calendar, early: Date, late: Date, other: Date) {
+  require early <= late
+  claim calendar.working_days_between(other, early) <= calendar.working_days_between(other, late)
+  claim calendar.working_days_between(early, other) >= calendar.working_days_between(late, other)
+
+  a = time.epoch_day(early)
+  b = time.epoch_day(late)
+  c = time.epoch_day(other)
+  count_never_falls(calendar, a, b)
+  count_never_falls(calendar, a - 1, b - 1)
+  count_never_falls(calendar, a, c)
+  count_never_falls(calendar, a - 1, c - 1)
+  count_never_falls(calendar, c, b)
+  count_never_falls(calendar, c - 1, b - 1)
 }
