@@ -30,7 +30,7 @@ type Side = known(Chain) | unknown(Unknown)
 pub data Mistake { message: Text }
 
 const letters = ascii_set_where(c => c is 'a'..='z')
-const digits = ascii_set("0123456789")
+const number_characters = ascii_set("0123456789,")
 const date_characters = ascii_set("0123456789-")
 
 pub fn parse(text: Str) -> Question {
@@ -182,9 +182,15 @@ fn read_steps(edit input: Scanner) -> List<Step> {
 fn read_number(edit input: Scanner) -> Int {
   claim if succeeds { result >= 0 }
 
-  word = input.eat_word(digits)
-  if word.is_empty() { fail expected(input, "a whole number") }
-  word.parse_digits(10) else fail Mistake { message: "the number {word} is too large" }
+  before = input
+  word = input.eat_word(number_characters)
+  digits = word.replace(",", "")
+  if digits.is_empty() { fail expected(before, "a whole number") }
+  number = digits.parse_digits(10) else fail Mistake { message: "the number {word} is too large" }
+
+  // Commas may only group thousands, as they do in answers. 1,5 may have been meant as a fraction.
+  if word != digits and word != number.with_commas() { fail expected(before, "a whole number") }
+  number
 }
 
 fn read_unit(edit input: Scanner) -> Unit {

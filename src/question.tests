@@ -89,3 +89,8 @@ test "a measure has at most one unknown, and a result in its own unit" {
   expect mistake_in("days from ? in 2027 to 2027-01-01 = 3 working days")
     == "the measure is in days, but its result is in working days"
 }
+
+test "commas in a number have to group thousands" {
+  expect parse("2027-01-01 + 1,000 days") == parse("2027-01-01 + 1000 days")
+  expect mistake_in("2027-01-01 + 1,5 days") == `expected a whole number, at "1,5 days"`
+}
