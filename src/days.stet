@@ -26,8 +26,9 @@ pub inline fn first_where(
   var low: Int = from, high: Int = until
   while low < high {
     invariant from <= low <= high <= until
-    invariant low == from or not has_reached(low - 1)
-    invariant high == until or has_reached(high)
+
+    // The day before `low` hasn't reached it, and `high` has, so the border is between them.
+    invariant (low == from or not has_reached(low - 1)) and (high == until or has_reached(high))
     decreases high - low
 
     middle = low + (high - low) / 2

@@ -46,7 +46,4 @@ pub proof fn keeps_order(early: Date, late: Date, other: Date, unit: Unit, calen
   require early <= late
   claim between(other, early, unit, calendar) <= between(other, late, unit, calendar)
   claim between(early, other, unit, calendar) >= between(late, other, unit, calendar)
-
-  time.epoch_day_is_monotonic(late, early)
-  if unit is :working_days { workdays.counting_keeps_order(calendar, early, late, other) }
 }

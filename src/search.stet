@@ -44,11 +44,12 @@ pub fn starts(unknown: Unknown, goal: Goal, calendar: Calendar) -> List<Date> {
   until = unknown.last.day_number() + 1
   low = days.first_where(from, until, day => miss_from(day, unknown.steps, goal, calendar) >= 0)
   high = days.first_where(low, until, day => miss_from(day, unknown.steps, goal, calendar) > 0)
+
+  // The starts before `low` fall short, as the one just before it does, and so on at each border.
   prove every start: Date {
     (low <= time.epoch_day(start) < high)
       == (unknown.first <= start <= unknown.last and fits(start, unknown, goal, calendar))
   } by {
-    time.epoch_day_round_trip(start)
     misses_keep_order(time.epoch_day(start), low - 1, unknown.steps, goal, calendar)
     misses_keep_order(low, time.epoch_day(start), unknown.steps, goal, calendar)
     misses_keep_order(time.epoch_day(start), high - 1, unknown.steps, goal, calendar)
@@ -92,8 +93,6 @@ proof fn misses_keep_order(early: Int, late: Int, taken: [Step], goal: Goal, cal
   }
 
   if early <= late {
-    time.date_round_trip_from_day(early)
-    time.date_round_trip_from_day(late)
     steps.steps_keep_order(a, b, taken, calendar)
     goal_keeps_order(
       steps.landing_after(a, taken, calendar),

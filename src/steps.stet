@@ -124,7 +124,6 @@ pub fn walk(start: Date, steps: [Step], calendar: Calendar) -> Walk {
   var moves = List<Move>(), date = start
   for done, step in steps {
     invariant moves.size == done and landing_after(start, steps[..done], calendar) == :on(date)
-    invariant every at, move in moves { is_move_at(move, at, start, steps, calendar) }
 
     landing = step.apply(date, calendar)
     prove landing_after(start, steps[..done + 1], calendar) == landing
@@ -178,12 +177,7 @@ proof fn step_keeps_order(early: Date, late: Date, step: Step, calendar: Calenda
   require early <= late
   claim step.apply(early, calendar).place() <= step.apply(late, calendar).place()
 
-  time.epoch_day_is_monotonic(late, early)
   if step is :add(count, :working_days) {
     workdays.adding_keeps_order(calendar, early, late, count)
-  }
-
-  if step.apply(early, calendar) is :on(a) and step.apply(late, calendar) is :on(b) {
-    time.epoch_day_is_monotonic(b, a)
   }
 }

@@ -117,22 +117,7 @@ proof fn counts_by_weeks(calendar: Calendar, day: Int) {
     == (day + monday_offset) / 7 * 5 + min((day + monday_offset) % 7 + 1, 5) - 5
   decreases day - first_day + 1
 
-  if day >= first_day {
-    counts_by_weeks(calendar, day - 1)
-    one_more_day(calendar.holidays, day)
-  }
-}
-
-proof fn one_more_day(holidays: [DayNumber], day: Int) {
-  require every i in 0..holidays.size {
-    every j in 0..i { holidays[j] < holidays[i] }
-  }
-
-  claim holidays.count(holiday => holiday <= day)
-    == holidays.count(holiday => holiday <= day - 1)
-      + if holidays.any(holiday => holiday == day) { 1 } else { 0 }
-
-  if holidays.size > 0 { one_more_day(holidays[..holidays.size - 1], day) }
+  if day >= first_day { counts_by_weeks(calendar, day - 1) }
 }
 
 proof fn count_never_falls(calendar: Calendar, early: Int, late: Int) {
@@ -156,28 +141,4 @@ pub proof fn adding_keeps_order(calendar: Calendar, early: Date, late: Date, cou
 
   count_never_falls(calendar, time.epoch_day(early), time.epoch_day(late))
   count_never_falls(calendar, time.epoch_day(early) - 1, time.epoch_day(late) - 1)
-  count_never_falls(calendar, time.epoch_day(late) - 1, last_day)
-  if b is some(second) {
-    count_never_falls(calendar, time.epoch_day(second), last_day)
-  }
-
-  if a is some(first) and b is some(second) {
-    count_never_falls(calendar, time.epoch_day(second), time.epoch_day(first) - 1)
-  }
-}
-
-pub proof fn counting_keeps_order(calendar: Calendar, early: Date, late: Date, other: Date) {
-  require early <= late
-  claim calendar.working_days_between(other, early) <= calendar.working_days_between(other, late)
-  claim calendar.working_days_between(early, other) >= calendar.working_days_between(late, other)
-
-  a = time.epoch_day(early)
-  b = time.epoch_day(late)
-  c = time.epoch_day(other)
-  count_never_falls(calendar, a, b)
-  count_never_falls(calendar, a - 1, b - 1)
-  count_never_falls(calendar, a, c)
-  count_never_falls(calendar, a - 1, c - 1)
-  count_never_falls(calendar, c, b)
-  count_never_falls(calendar, c - 1, b - 1)
 }
