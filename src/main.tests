@@ -1,5 +1,5 @@
 // These tests run the real main on a simulated machine.
-import server/scenarios { CommandResult, run_command }
+import server/scenarios { CommandResult, run_command, start_command }
 
 fn expect_run(arguments: Str, wanted: CommandResult) {
   scenarios.run(main, autostart: false, () => { expect run_command(arguments) == wanted })
@@ -172,4 +172,14 @@ test "the second date of a measure can be unknown" with scenarios {
         Fri 2027-01-08
       """,
   )
+}
+
+test "if the output can't be written, it exits with 3, whatever the answer was" with scenarios {
+  arguments = each("2027-01-31 + 1 month", "'? in 2027 + 1 month = 2027-03-30'")
+  scenarios.run(main, autostart: false, () => {
+    process = start_command(arguments)
+    process.close_output()
+    expect process.wait_for_exit(1s) == 3
+    expect process.stderr() == "datecalc: the output was lost: \"standard output\": it's closed\n"
+  })
 }

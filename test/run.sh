@@ -22,6 +22,13 @@ expect_exit 0 "$PROGRAM" '2027-01-31 + 1 month'
 expect_text out 'pulled back from day 31'
 expect_text out 'Answer: Sun 2027-02-28'
 
+expect_exit 1 "$PROGRAM" '? in 2027 + 1 month = 2027-03-30'
+expect_text out 'Answer: no start'
+
+# Standard output is open only for reading, so the answer can't be written.
+expect_exit 3 sh -c '"$PROGRAM" 2027-01-31 1< /dev/null'
+expect_text err 'the output was lost'
+
 expect_exit 2 "$PROGRAM" 2027-02-30
 expect_text err 'no such date'
 
