@@ -4,22 +4,48 @@ import ./question
 
 data Page { year: Int, month: Int, day: Int, weekday: Int }
 
-// Dates are drawn from the months around a new year and a leap day.
+// A question's dates are drawn from the days after an origin, so that they often meet.
 type Offset = Int where 0 <= it <= 130
+type Year = Int where 0 <= it <= 9998
+type Month = Int where 1 <= it <= 12
 type Count = Int where -14 <= it <= 14
 type Nudge = Int where -1 <= it <= 1
 type Kind = days | working_days | months
 type Turn = add(Count, Kind) | end_of_month
 type Turns = List<Turn> where it.size <= 4
 
+// The parts from which one question of each kind is made.
+data Case {
+  kind: Kind,
+  from: (Offset, Turns),
+  to: (Offset, Turns),
+  holidays: List<Offset>,
+  range: (Offset, Offset),
+  nudge: Nudge,
+}
+
 data Office { holidays: List<Page> }
 
 // The lines of a working, with single spaces, and what it comes to.
 data Worked<T> { lines: List<Text>, value: T }
 
-fn page_at(offset: Int) -> Page {
-  Page { year: 2027, month: 12, day: 1, weekday: 2 }.moved(offset)
+// The calendar begins on a Saturday. The model's pages go on past both of its ends.
+const first_page = Page { year: 0, month: 1, day: 1, weekday: 5 }
+
+fn first_of(year: Int, month: Int) -> Page {
+  // 400 years are a whole number of weeks.
+  var page = Page { ..first_page, year: year - year % 400 }
+  while page.year < year {
+    year_length = 337 + Page { ..page, month: 2 }.month_length()
+    page = Page { ..page, year: page.year + 1, weekday: (page.weekday + year_length) % 7 }
+  }
+
+  page.plus_months(month - 1)
 }
+
+expect first_of(2027, 12).named() == "Wed 2027-12-01"
+
+fn Page.is_on_calendar(self) -> Bool { 0 <= @year <= 9999 }
 
 fn Page.month_length(self) -> Int {
   is_leap = @year % 4 == 0 and (@year % 100 != 0 or @year % 400 == 0)
@@ -53,7 +79,10 @@ fn Page.plus_months(self, count: Int) -> Page {
 }
 
 fn Page.order(self) -> Int { @year * 10_000 + @month * 100 + @day }
-fn Page.iso(self) -> Text { "{@year}-{@month.zero_pad(2)}-{@day.zero_pad(2)}" }
+
+fn Page.iso(self) -> Text {
+  "{@year.zero_pad(4)}-{@month.zero_pad(2)}-{@day.zero_pad(2)}"
+}
 
 fn Page.named(self) -> Text {
   "{"MonTueWedThuFriSatSun"[@weekday * 3..@weekday * 3 + 3]} {@iso()}"
@@ -104,7 +133,7 @@ fn Office.add(self, from: Page, count: Int, kind: Kind) -> Worked<Page> {
     }
     :months => {
       page = from.plus_months(count)
-      month = "{time.month_names[page.month - 1]} {page.year}"
+      month = "{time.month_names[page.month - 1]} {page.year.zero_pad(4)}"
       pulled = " pulled back from day {from.day}: {month} has only {page.month_length()} days"
       (page, if from.day > page.month_length() { pulled } else { "" })
     }
@@ -115,7 +144,7 @@ fn Office.add(self, from: Page, count: Int, kind: Kind) -> Worked<Page> {
 
 fn Office.follow(self, label: Str, start: Page, turns: [Turn]) -> Worked<Page> {
   var lines: List<Text> = ["{label} {start.named()}"], page = start
-  for turn in turns {
+  for at, turn in turns {
     if turn is :add(count, kind) {
       added = @add(page, count, kind)
       lines.extend(added.lines)
@@ -123,6 +152,13 @@ fn Office.follow(self, label: Str, start: Page, turns: [Turn]) -> Worked<Page> {
     } else {
       while page.moved(1).day != 1 { page = page.moved(1) }
       lines.push("end of month {page.named()}")
+    }
+
+    if not page.is_on_calendar() {
+      edge = if page.year < 0 { "0000-01-01" } else { "9999-12-31" }
+      fail OffCalendar {
+        message: "step {at + 1} ({written([turn])}) goes past {edge}, where the calendar stops",
+      }
     }
   }
 
@@ -172,108 +208,151 @@ fn days_from(from: Page, to: Page) -> Int {
   count
 }
 
-fn Office.expect_lines(self, text: Str, lines: [Text], is_found: Bool = true) {
+// What's printed, and whether an answer was found.
+type Reply = Worked<Bool>
+
+// Expects the same reply to `text` as the model gives, or the same refusal.
+fn Office.expect_reply(self, text: Str, model: fn() -> Reply fails OffCalendar) {
   calendar = Calendar(question.parse_dates(@holidays.map(page => page.iso()).join(",")))
-  reply = answer(question.parse(text), calendar)
-  expect reply.text.lines().map(line => line.words().list().join(" ")) == lines
-  expect reply.is_found == is_found
+  asked = question.parse(text)
+  wanted = model() catch refusal {
+    expect answer(asked, calendar) fails OffCalendar { message: refusal.message }
+    return
+  }
+
+  reply = answer(asked, calendar)
+  expect reply.text.lines().map(line => line.words().list().join(" ")) == wanted.lines
+  expect reply.is_found == wanted.value
 }
 
-// Asks `text` with a range after its question mark, and expects the starts for which `work` comes
-// to `wanted`.
-fn Office.expect_backward(
-  self,
-  text: Str,
-  range: (Int, Int),
+fn Office.expect_forward(self, text: Str, work: fn() -> Worked<Text> fails OffCalendar) {
+  @expect_reply(text, () => {
+    worked = work()
+    Worked { lines: worked.lines + ["", "Answer: {worked.value}"], value: true }
+  })
+}
+
+// Tries every start in the range, and lists those for which `work` comes to `wanted`.
+fn backward(
+  first: Page,
+  last: Page,
   wanted: Str,
-  work: fn(Page) -> Worked<Text>,
-) {
-  first = page_at(min(range.0, range.1))
-  last = page_at(max(range.0, range.1))
-  var lines = List<Text>(), found = List<Text>(), start = first
-  while start.order() <= last.order() {
-    worked = work(start)
+  work: fn(Page) -> Worked<Text> fails OffCalendar,
+) -> Reply {
+  var lines = List<Text>(), found = List<Text>(), start = first.moved(-1)
+  while start != last {
+    start = start.moved(1)
+    worked = work(start) catch OffCalendar(_) { continue }
     if worked.value == wanted {
       lines.extend(worked.lines + [""])
       found.push(start.named())
     }
-
-    start = start.moved(1)
   }
 
   count = if found.is_empty() { "no start" } else { found.size.with_noun("start") }
   verb = if found.size < 2 { "gives" } else { "give" }
   lines.push("Answer: {count} from {first.iso()} to {last.iso()} {verb} {wanted}")
-  @expect_lines(
-    text.replace("?", "? in {first.iso()}..{last.iso()}"),
-    lines + found,
-    found.size > 0,
-  )
+  Worked { lines: lines + found, value: found.size > 0 }
 }
 
-fn office_with(holidays: [Offset]) -> Office {
-  Office { holidays: holidays.map(offset => page_at(offset)) }
+fn named(worked: Worked<Page>) -> Worked<Text> {
+  Worked { lines: worked.lines, value: worked.value.named() }
+}
+
+fn Kind.named(self, worked: Worked<Int>) -> Worked<Text> {
+  Worked { lines: worked.lines, value: @amount(worked.value) }
+}
+
+fn Case.office(self, origin: Page) -> Office {
+  Office { holidays: @holidays.map(offset => origin.moved(offset)) }
+}
+
+fn Case.ends(self, origin: Page) -> (Page, Page) {
+  (origin.moved(min(@range.0, @range.1)), origin.moved(max(@range.0, @range.1)))
 }
 
 // These ask backward for the forward result or one beside it, so that some have no start.
-test "dates match the model, forward and backward" (
-  start: Offset,
-  turns: Turns,
-  holidays: List<Offset>,
-  range: (Offset, Offset),
-  nudge: Nudge,
-) {
-  office = office_with(holidays)
-  forward = office.follow("start", page_at(start), turns)
-  office.expect_lines(
-    "{page_at(start).iso()} {written(turns)}",
-    forward.lines + ["", "Answer: {forward.value.named()}"],
-  )
+fn Case.compare_dates(self, origin: Page) {
+  office = @office(origin)
+  start = origin.moved(@from.0)
+  turns = @from.1
+  office.expect_forward("{start.iso()} {written(turns)}", () => {
+    named(office.follow("start", start, turns))
+  })
 
-  due = forward.value.moved(nudge)
-  office.expect_backward("? {written(turns)} = {due.iso()}", range, due.named(), page => {
-    worked = office.follow("start", page, turns)
-    Worked { lines: worked.lines, value: worked.value.named() }
+  end = (office.follow("start", start, turns).value) catch OffCalendar(_) { start }
+  due = if end.moved(@nudge).is_on_calendar() { end.moved(@nudge) } else { end }
+  (first, last) = @ends(origin)
+  office.expect_reply("? in {first.iso()}..{last.iso()} {written(turns)} = {due.iso()}", () => {
+    backward(first, last, due.named(), page => named(office.follow("start", page, turns)))
   })
 }
 
-test "measures match the model, forward and backward" (
-  kind: Kind,
-  from: (Offset, Turns),
-  to: (Offset, Turns),
-  holidays: List<Offset>,
-  range: (Offset, Offset),
-  nudge: Nudge,
-) {
-  office = office_with(holidays)
-  first = office.follow("from", page_at(from.0), from.1)
-  second = office.follow("to", page_at(to.0), to.1)
-  forward = office.measure(kind, first, second)
-  unit = kind.name.replace("_", " ")
-  from_text = "{page_at(from.0).iso()} {written(from.1)}"
-  to_text = "{page_at(to.0).iso()} {written(to.1)}"
-  office.expect_lines(
-    "{unit} from {from_text} to {to_text}",
-    forward.lines + ["", "Answer: {kind.amount(forward.value)}"],
-  )
+fn Case.compare_measures(self, origin: Page) {
+  office = @office(origin)
+  from = origin.moved(@from.0)
+  to = origin.moved(@to.0)
+  unit = @kind.name.replace("_", " ")
+  from_text = "{from.iso()} {written(@from.1)}"
+  to_text = "{to.iso()} {written(@to.1)}"
+  var count: Int = @nudge
+  office.expect_forward("{unit} from {from_text} to {to_text}", () => {
+    worked =
+      office.measure(@kind, office.follow("from", from, @from.1), office.follow("to", to, @to.1))
+    count += worked.value
+    @kind.named(worked)
+  })
 
-  count = forward.value + nudge
-  office.expect_backward(
-    "{unit} from ? {written(from.1)} to {to_text} = {count}",
-    range,
-    kind.amount(count),
-    page => {
-      worked = office.measure(kind, office.follow("from", page, from.1), second)
-      Worked { lines: worked.lines, value: kind.amount(worked.value) }
-    },
-  )
-  office.expect_backward(
-    "{unit} from {from_text} to ? {written(to.1)} = {count}",
-    range,
-    kind.amount(count),
-    page => {
-      worked = office.measure(kind, first, office.follow("to", page, to.1))
-      Worked { lines: worked.lines, value: kind.amount(worked.value) }
-    },
-  )
+  (first, last) = @ends(origin)
+  unknown = "? in {first.iso()}..{last.iso()}"
+  office.expect_reply("{unit} from {unknown} {written(@from.1)} to {to_text} = {count}", () => {
+    known = office.follow("to", to, @to.1)
+    backward(first, last, @kind.amount(count), page => {
+      @kind.named(office.measure(@kind, office.follow("from", page, @from.1), known))
+    })
+  })
+
+  office.expect_reply("{unit} from {from_text} to {unknown} {written(@to.1)} = {count}", () => {
+    known = office.follow("from", from, @from.1)
+    backward(first, last, @kind.amount(count), page => {
+      @kind.named(office.measure(@kind, known, office.follow("to", page, @to.1)))
+    })
+  })
+}
+
+fn Case.compare(self, origin: Page) {
+  @compare_dates(origin)
+  @compare_measures(origin)
+}
+
+test "answers match the model around a new year and a leap day" (case: Case) {
+  case.compare(first_of(2027, 12))
+}
+
+test "answers match the model where a century ends" (case: Case, has_leap_day: Bool) {
+  case.compare(first_of(if has_leap_day { 1999 } else { 2099 }, 12))
+}
+
+test "answers match the model where the calendar begins" (case: Case) { case.compare(first_page) }
+
+test "answers match the model where the calendar ends" (case: Case) {
+  case.compare(first_of(10_000, 1).moved(-131))
+}
+
+test "answers match the model in any month" (case: Case, year: Year, month: Month) {
+  case.compare(first_of(year, month))
+}
+
+test "every short step at either end of the calendar matches the model" {
+  (origin, edge, inward) = each((first_page, 0, 1), (first_of(10_000, 1).moved(-131), 130, -1))
+  kind = each(Kind.all)
+  holidays: List<Offset> = if each(false, true) { [2, 130] } else { [] }
+  for distance in 0..=4 {
+    for count in -3..=3 {
+      side: (Offset, Turns) = (edge + inward * distance, [:add(count, kind)])
+      range: (Offset, Offset) = (edge, edge + inward * 6)
+      Case { kind, from: side, to: (edge, []), holidays, range, nudge: 0 }.compare(origin)
+      Case { kind, from: (edge, []), to: side, holidays, range, nudge: 0 }.compare(origin)
+    }
+  }
 }
