@@ -356,3 +356,50 @@ test "every short step at either end of the calendar matches the model" {
     }
   }
 }
+
+// What follows "Answer: " in the reply to `text`.
+fn conclusion_of(text: Str, calendar: Calendar) -> Text {
+  reply = answer(question.parse(text), calendar)
+  (reply.text.cut_text("Answer: ").1 else panic("every reply has an answer")).trim()
+}
+
+// Expects `count` units to lead from one date to another, however that's asked.
+fn expect_span(from: Page, count: Int, kind: Kind, to: Page, calendar: Calendar) {
+  unit = kind.name.replace("_", " ")
+  turn = turn_text(count, kind)
+  expect conclusion_of("{from.iso()} {turn}", calendar) == to.named()
+  expect conclusion_of("{unit} from {from.iso()} to {to.iso()}", calendar) == kind.amount(count)
+  expect conclusion_of("? in 0000..9999 {turn} = {to.iso()}", calendar)
+    .contains("\n  {from.named()}")
+}
+
+test "counts of every length match a walk through the whole calendar" {
+  set_time_limit(120s)
+
+  // The walk stops on the 28th of a month: before and after February in the first year of each
+  // century, and at the end of its last. Every March 1 is a holiday.
+  origin = first_page.moved(27)
+  var page = origin, day_count = 0, working_count = 0, month_count = 0
+  var holidays = "", stops = List<(Page, Int, Kind)>()
+  while page.is_on_calendar() {
+    if (page.year % 100, page.month, page.day) is (0, 2 | 3, 28) | (99, 12, 28) {
+      stops.extend([(page, day_count, :days), (page, month_count, :months)])
+      if page.weekday < 5 { stops.push((page, working_count, :working_days)) }
+    }
+
+    page = page.moved(1)
+    day_count += 1
+    if page.day == 28 { month_count += 1 }
+    if page.month == 3 and page.day == 1 {
+      holidays.add("{page.iso()},")
+    } else if page.weekday < 5 {
+      working_count += 1
+    }
+  }
+
+  calendar = Calendar(question.parse_dates(holidays))
+  for (stop, count, kind) in stops {
+    expect_span(origin, count, kind, stop, calendar)
+    expect_span(stop, -count, kind, origin, calendar)
+  }
+}
