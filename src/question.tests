@@ -94,3 +94,107 @@ test "commas in a number have to group thousands" {
   expect parse("2027-01-01 + 1,000 days") == parse("2027-01-01 + 1000 days")
   expect mistake_in("2027-01-01 + 1,5 days") == `expected a whole number, at "1,5 days"`
 }
+
+fn written_steps(taken: [Step]) -> Text {
+  var text = ""
+  for step in taken {
+    text.add(match step {
+      :add(count, unit) =>
+        " {if count < 0 { "" } else { "+ " }}{signed(count)} {written_unit(unit)}"
+      :end_of_month => " end of month"
+    })
+  }
+
+  text
+}
+
+fn signed(count: Int) -> Text { "{count}".replace("-", "- ") }
+fn written_unit(unit: Unit) -> Text { unit.name.replace("_", " ") }
+fn written_chain(chain: Chain) -> Text { "{chain.start}{written_steps(chain.steps)}" }
+
+fn written_unknown(unknown: Unknown) -> Text {
+  "? in {unknown.first} .. {unknown.last}{written_steps(unknown.steps)}"
+}
+
+// Writes a question in full, with one space between its words.
+fn written(question: Question) -> Text {
+  match question {
+    :forward(chain) => written_chain(chain)
+    :measure(unit, from, to) =>
+      "{written_unit(unit)} from {written_chain(from)} to {written_chain(to)}"
+    :find_start(unknown, due) => "{written_unknown(unknown)} = {due}"
+    :find_from(unit, from, to, count) =>
+      "{written_unit(unit)} from {written_unknown(from)} to {written_chain(to)} = {signed(count)}"
+    :find_to(unit, from, to, count) =>
+      "{written_unit(unit)} from {written_chain(from)} to {written_unknown(to)} = {signed(count)}"
+  }
+}
+
+test "any question reads back as it was written" (question: Question) {
+  text = written(question)
+
+  // A number is read without its sign, so the lowest Int is one too many.
+  if text.contains("9223372036854775808") {
+    expect mistake_in(text) == "the number 9223372036854775808 is too large"
+  } else {
+    expect parse(text) == question
+    expect parse(text.upper_ascii()) == question
+  }
+}
+
+// If `words` are accepted, the question that was read has to account for every one of them.
+fn expect_no_guess(words: [Str]) {
+  text = words.join(" ")
+  question = parse(text) catch Mistake(_) { return }
+  repeated_unit = match question {
+    :find_from(unit, ..) | :find_to(unit, ..) if text.ends_with("s") => " {written_unit(unit)}"
+    else => ""
+  }
+
+  expect written(question) + repeated_unit == text
+}
+
+test "a word that's missing, extra or wrong is never guessed at" {
+  words = each(
+    "2027-01-31 + 2 months - 20 working days end of month",
+    "working days from 2027-01-04 + 3 days to 2027-03-01 end of month",
+    "? in 2027-01-01 .. 2027-06-30 + 2 months = 2027-04-30",
+    "months from ? in 2027-01-01 .. 2027-06-30 - 3 days to 2028-03-01 = - 10",
+    "days from 2027-03-01 to ? in 2027-01-01 .. 2027-06-30 end of month = 30",
+  )
+    .words()
+    .list()
+
+  others = "+ - = ? .. , # // 7 2027-05-05 in from to end of working days months weeks"
+  for at in 0..=words.size {
+    before = words[..at]
+    after = words[min(at + 1, words.size)..]
+    expect_no_guess(before)
+    expect_no_guess(before + after)
+    for other in others.words() {
+      expect_no_guess(before + [other] + words[at..])
+      expect_no_guess(before + [other] + after)
+    }
+  }
+}
+
+test "wherever a date is read, it's accepted exactly if it exists" {
+  (year, february) = each(("0000", 29), ("1900", 28), ("2000", 29), ("2028", 29), ("9999", 28))
+  for month, length in [0, 31, february, 31, 30, 31, 30, 31, 31, 30, 31, 30, 31, 0] {
+    for day in 0..=32 {
+      text = "{year}-{month.zero_pad(2)}-{day.zero_pad(2)}"
+      exists = 1 <= day <= length
+      wanted = if exists { "no mistake" } else { "there is no such date as {text}" }
+      expect mistake_in(text) == wanted
+      expect mistake_in("days from 2027-01-01 to {text}") == wanted
+      expect mistake_in("? in {text}..9999 = 2027-01-01") == wanted
+      expect mistake_in("? in 0000..{text} = 2027-01-01") == wanted
+      expect mistake_in("? in 2027 = {text}") == wanted
+      if exists {
+        expect parse_dates("2027-01-01,{text}") == [date("2027-01-01"), date(text)]
+      } else {
+        expect parse_dates("2027-01-01,{text}") fails Mistake { message: wanted }
+      }
+    }
+  }
+}
