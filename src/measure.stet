@@ -6,6 +6,15 @@ import ./workdays { Calendar }
 // Returns how many whole units lie from `from` to `to`, which is negative if `to` is earlier.
 pub fn between(from: Date, to: Date, unit: Unit, calendar: Calendar) -> Int {
   claim never panics
+  claim if unit is :days { result == time.epoch_day(to) - time.epoch_day(from) }
+
+  // This holds whether or not either date is a working day.
+  claim if unit is :working_days {
+    spec working = workdays.days_passed(from, to).count(day => calendar.is_working(day))
+    result == if from <= to { working } else { -working }
+  } by {
+    workdays.counts_each_day(calendar, from, to)
+  }
 
   match unit {
     :days => to.day_number() - from.day_number()

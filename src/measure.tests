@@ -15,6 +15,12 @@ test "working days count the second date and not the first" {
   expect measured("2027-01-09", "2027-01-08", :working_days) == -1
 }
 
+test "a second date that isn't a working day adds nothing, in either direction" {
+  day_off = each("2027-01-01", "2027-01-02", "2027-01-03")
+  expect measured("2026-12-29", day_off, :working_days) == 2
+  expect measured("2027-01-06", day_off, :working_days) == -2
+}
+
 test "a month is whole once adding it doesn't pass the second date" {
   expect measured("2027-01-31", "2027-02-27", :months) == 0
   expect measured("2027-01-31", "2027-02-28", :months) == 1

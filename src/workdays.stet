@@ -28,6 +28,13 @@ pub spec fn Calendar.counted_through(self, day: Int) -> Int {
   @counted_through(day - 1) + if @is_working(day) { 1 } else { 0 }
 }
 
+// The days on the way from one date to another, in either direction: `to` is one, and `from` isn't.
+pub spec fn days_passed(from: Date, to: Date) -> [Int] {
+  start = time.epoch_day(from)
+  end = time.epoch_day(to)
+  if start <= end { range_list(start + 1, end + 1) } else { range_list(end, start) }
+}
+
 pub fn Calendar.new(holidays: [Date]) -> Calendar {
   claim every date: Date {
     result.is_working(date.day_number()) == (date.weekday() <= 5 and not holidays.has(date))
@@ -118,6 +125,27 @@ proof fn counts_by_weeks(calendar: Calendar, day: Int) {
   decreases day - first_day + 1
 
   if day >= first_day { counts_by_weeks(calendar, day - 1) }
+}
+
+// A count of working days is the same as looking at each day on the way.
+pub proof fn counts_each_day(calendar: Calendar, from: Date, to: Date) {
+  spec working = days_passed(from, to).count(day => calendar.is_working(day))
+  claim calendar.working_days_between(from, to) == if from <= to { working } else { -working }
+
+  counts_a_range(calendar, time.epoch_day(from) + 1, time.epoch_day(to) + 1)
+  counts_a_range(calendar, time.epoch_day(to), time.epoch_day(from))
+}
+
+proof fn counts_a_range(calendar: Calendar, from: Int, until: Int) {
+  require first_day <= from
+  claim if from <= until {
+    range_list(from, until).count(day => calendar.is_working(day))
+      == calendar.counted_through(until - 1) - calendar.counted_through(from - 1)
+  }
+
+  decreases until - from
+
+  if from < until { counts_a_range(calendar, from, until - 1) }
 }
 
 proof fn count_never_falls(calendar: Calendar, early: Int, late: Int) {
