@@ -88,9 +88,30 @@ pub fn Calendar.working_days_between(self, from: Date, to: Date) -> Int {
 // Lists the weekday holidays that a count of working days passes on its way from `from` to `to`,
 // in order of date. As in the count, `to` is included and `from` isn't.
 pub fn Calendar.holidays_passed(self, from: Date, to: Date) -> List<Date> {
+  claim every date: Date {
+    result.has(date)
+      == ((from < date <= to or to <= date < from)
+        and date.weekday() <= 5
+        and not @is_working(time.epoch_day(date)))
+  }
+
+  claim every at in 1..result.size { result[at - 1] < result[at] }
+
+  // Each weekday on the way is either counted or named, so a reader's own count will add up.
+  claim @working_days_between(from, to).abs() + result.size
+    == days_passed(from, to).count(day => is_weekday(day))
+
   start = from.day_number()
   end = to.day_number()
   passed = @holidays.filter(day => start < day <= end or end <= day < start)
+  proof counts_each_day(self, from, to)
+  proof splits_the_weekdays(self, start + 1, end + 1)
+  proof splits_the_weekdays(self, end, start)
+  prove if start <= end {
+    passed.size == @holidays.count(day => start + 1 <= day < end + 1)
+  }
+
+  prove if start > end { passed.size == @holidays.count(day => end <= day < start) }
   passed.map(day => Date.from_day_number(day))
 }
 
@@ -146,6 +167,15 @@ proof fn counts_a_range(calendar: Calendar, from: Int, until: Int) {
   decreases until - from
 
   if from < until { counts_a_range(calendar, from, until - 1) }
+}
+
+proof fn splits_the_weekdays(calendar: Calendar, from: Int, until: Int) {
+  claim range_list(from, until).count(day => calendar.is_working(day))
+      + calendar.holidays.count(day => from <= day < until)
+    == range_list(from, until).count(day => is_weekday(day))
+  decreases until - from
+
+  if from < until { splits_the_weekdays(calendar, from, until - 1) }
 }
 
 proof fn count_never_falls(calendar: Calendar, early: Int, late: Int) {

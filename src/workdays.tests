@@ -28,3 +28,11 @@ test "the calendar's first and last working days can be reached, but not passed"
   expect after("9999-12-30", 1, ["9999-12-31"]) == "off the calendar"
   expect after("0000-01-01", 2_608_875) == "9999-12-31"
 }
+
+test "a holiday is named if it's the second date, but not if it's the first" {
+  (monday, wednesday, friday) = (date("2027-01-04"), date("2027-01-06"), date("2027-01-08"))
+  calendar = Calendar([friday, monday, wednesday, friday])
+  expect calendar.holidays_passed(monday, friday) == [wednesday, friday]
+  expect calendar.holidays_passed(friday, monday) == [monday, wednesday]
+  expect calendar.holidays_passed(monday, monday).is_empty()
+}
