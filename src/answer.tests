@@ -1,6 +1,7 @@
 // Compares whole answers, from the text of a question, with a slow model. The model turns a
 // calendar's pages one day at a time, and tries every start. It shares no arithmetic with the code.
 import ./question
+import ./wording
 
 data Page { year: Int, month: Int, day: Int, weekday: Int }
 
@@ -24,6 +25,7 @@ data Case {
   nudge: Nudge,
 }
 
+data Refusal { message: Text }
 data Office { holidays: List<Page> }
 
 // The lines of a working, with single spaces, and what it comes to.
@@ -156,7 +158,7 @@ fn Office.follow(self, label: Str, start: Page, turns: [Turn]) -> Worked<Page> {
 
     if not page.is_on_calendar() {
       edge = if page.year < 0 { "0000-01-01" } else { "9999-12-31" }
-      fail OffCalendar {
+      fail Refusal {
         message: "step {at + 1} ({written([turn])}) goes past {edge}, where the calendar stops",
       }
     }
@@ -211,21 +213,26 @@ fn days_from(from: Page, to: Page) -> Int {
 // What's printed, and whether an answer was found.
 type Reply = Worked<Bool>
 
-// Expects the same reply to `text` as the model gives, or the same refusal.
-fn Office.expect_reply(self, text: Str, model: fn() -> Reply fails OffCalendar) {
-  calendar = Calendar(question.parse_dates(@holidays.map(page => page.iso()).join(",")))
+// The program's reply, with single spaces.
+fn reply_to(text: Str, calendar: Calendar) -> Reply {
   asked = question.parse(text)
+  reply = answer(asked, calendar) catch e { fail Refusal { message: wording.refusal_text(e) } }
+  lines = wording.answer_text(reply, calendar).lines().map(line => line.words().list().join(" "))
+  Worked { lines, value: reply.is_found() }
+}
+
+// Expects the same reply to `text` as the model gives, or the same refusal.
+fn Office.expect_reply(self, text: Str, model: fn() -> Reply fails Refusal) {
+  calendar = Calendar(question.parse_dates(@holidays.map(page => page.iso()).join(",")))
   wanted = model() catch refusal {
-    expect answer(asked, calendar) fails OffCalendar { message: refusal.message }
+    expect reply_to(text, calendar) fails Refusal { message: refusal.message }
     return
   }
 
-  reply = answer(asked, calendar)
-  expect reply.text.lines().map(line => line.words().list().join(" ")) == wanted.lines
-  expect reply.is_found == wanted.value
+  expect reply_to(text, calendar) == wanted
 }
 
-fn Office.expect_forward(self, text: Str, work: fn() -> Worked<Text> fails OffCalendar) {
+fn Office.expect_forward(self, text: Str, work: fn() -> Worked<Text> fails Refusal) {
   @expect_reply(text, () => {
     worked = work()
     Worked { lines: worked.lines + ["", "Answer: {worked.value}"], value: true }
@@ -237,12 +244,12 @@ fn backward(
   first: Page,
   last: Page,
   wanted: Str,
-  work: fn(Page) -> Worked<Text> fails OffCalendar,
+  work: fn(Page) -> Worked<Text> fails Refusal,
 ) -> Reply {
   var lines = List<Text>(), found = List<Text>(), start = first.moved(-1)
   while start != last {
     start = start.moved(1)
-    worked = work(start) catch OffCalendar(_) { continue }
+    worked = work(start) catch Refusal(_) { continue }
     if worked.value == wanted {
       lines.extend(worked.lines + [""])
       found.push(start.named())
@@ -280,7 +287,7 @@ fn Case.compare_dates(self, origin: Page) {
     named(office.follow("start", start, turns))
   })
 
-  end = (office.follow("start", start, turns).value) catch OffCalendar(_) { start }
+  end = (office.follow("start", start, turns).value) catch Refusal(_) { start }
   due = if end.moved(@nudge).is_on_calendar() { end.moved(@nudge) } else { end }
   (first, last) = @ends(origin)
   office.expect_reply("? in {first.iso()}..{last.iso()} {written(turns)} = {due.iso()}", () => {
@@ -359,8 +366,8 @@ test "every short step at either end of the calendar matches the model" {
 
 // What follows "Answer: " in the reply to `text`.
 fn conclusion_of(text: Str, calendar: Calendar) -> Text {
-  reply = answer(question.parse(text), calendar)
-  (reply.text.cut_text("Answer: ").1 else panic("every reply has an answer")).trim()
+  reply = wording.answer_text(answer(question.parse(text), calendar), calendar)
+  (reply.cut_text("Answer: ").1 else panic("every reply has an answer")).trim()
 }
 
 // Expects `count` units to lead from one date to another, however that's asked.

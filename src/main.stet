@@ -4,6 +4,7 @@ import io
 import system
 import ./answer { OffCalendar }
 import ./question { Mistake }
+import ./wording
 import ./workdays { Calendar }
 
 // Works out a date, or the starts that lead to one, and shows each step.
@@ -30,7 +31,9 @@ fn main() -> u8 {
   }
 
   asked = question.parse(options.words.join(" ")) catch e { return refuse(e.message) }
-  reply = answer.answer(asked, Calendar(holidays)) catch e { return refuse(e.message) }
-  io.write_stdout(reply.text) catch e { return io.report(3, "datecalc: the output was lost: {e}") }
-  if reply.is_found { 0 } else { 1 }
+  calendar = Calendar(holidays)
+  reply = answer.answer(asked, calendar) catch e { return refuse(wording.refusal_text(e)) }
+  text = wording.answer_text(reply, calendar)
+  io.write_stdout(text) catch e { return io.report(3, "datecalc: the output was lost: {e}") }
+  if reply.is_found() { 0 } else { 1 }
 }

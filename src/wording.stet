@@ -1,0 +1,115 @@
+// Puts an answer into words.
+import time { Date }
+import unicode
+import ./answer { Answer, Conclusion, Measurement, OffCalendar, Outcome, Trail, Working }
+import ./days
+import ./steps { Move, Step }
+import ./workdays { Calendar }
+
+// A line of the working. It has a label, a date or an amount, and perhaps a remark.
+type Row = List<Text>
+
+const weekday_names = ["Mon", "Tue", "Wed", "Thu", "Fri", "Sat", "Sun"]
+
+pub fn answer_text(reply: Answer, calendar: Calendar) -> Text {
+  var text = ""
+  for working in reply.workings { text.add(working_text(working, calendar)) }
+  text.add(conclusion_text(reply.conclusion))
+  text
+}
+
+pub fn refusal_text(refusal: OffCalendar) -> Text {
+  edge = if refusal.is_too_early { days.first_date } else { days.last_date }
+  step = step_text(refusal.step)
+  "step {refusal.taken + 1} ({step}) goes past {edge}, where the calendar stops"
+}
+
+fn conclusion_text(conclusion: Conclusion) -> Text {
+  match conclusion {
+    :forward(outcome) => "Answer: {outcome_text(outcome)}\n"
+    :backward(starts, first, last, wanted) => {
+      count = if starts.is_empty() { "no start" } else { starts.size.with_noun("start") }
+      verb = if starts.size > 1 { "give" } else { "gives" }
+      "Answer: {count} from {first} to {last} {verb} {outcome_text(wanted)}\n{listed(starts)}"
+    }
+  }
+}
+
+fn listed(starts: [Date]) -> Text {
+  var text = ""
+  for start in starts { text.add("  {dated(start)}\n") }
+  text
+}
+
+fn working_text(working: Working, calendar: Calendar) -> Text {
+  "{unicode.format_table(working_rows(working, calendar), [])}\n"
+}
+
+fn working_rows(working: Working, calendar: Calendar) -> List<Row> {
+  match working {
+    :trail(trail) => trail_rows("start", trail, calendar)
+    :measurement(measured) => {
+      var rows = trail_rows("from", measured.from, calendar)
+      rows.append(trail_rows("to", measured.to, calendar))
+      rows.push(measure_row(measured, calendar))
+      if measured.check is some(check) { rows.append(trail_rows("check", check, calendar)) }
+      rows
+    }
+  }
+}
+
+fn measure_row(measured: Measurement, calendar: Calendar) -> Row {
+  var row: Row = ["measure", outcome_text(:amount(measured.count, measured.unit))]
+  if measured.unit is :working_days {
+    row.append(holiday_remark(measured.from.end, measured.to.end, calendar))
+  }
+
+  row
+}
+
+fn trail_rows(label: Str, trail: Trail, calendar: Calendar) -> List<Row> {
+  var rows: List<Row> = [[label, dated(trail.start)]]
+  for move in trail.moves { rows.push(move_row(move, calendar)) }
+  rows
+}
+
+fn move_row(move: Move, calendar: Calendar) -> Row {
+  var row: Row = ["  {step_text(move.step)}", dated(move.to)]
+  if move.is_pulled_back() { row.push(pull_back_text(move)) }
+  if move.step is :add(_, :working_days) {
+    row.append(holiday_remark(move.from, move.to, calendar))
+  }
+
+  row
+}
+
+// The cell that names the holidays between two dates, or no cell if there are none.
+fn holiday_remark(from: Date, to: Date, calendar: Calendar) -> List<Text> {
+  passed = calendar.holidays_passed(from, to)
+  if passed.is_empty() { return [] }
+  ["skips {passed.size.with_noun("holiday")}: {passed.map(date => "{date}").join(", ")}"]
+}
+
+fn pull_back_text(move: Move) -> Text {
+  month = "{time.month_names[move.to.month - 1]} {move.to.year.zero_pad(4)}"
+  "pulled back from day {move.from.day}: {month} has only {move.to.day} days"
+}
+
+fn step_text(step: Step) -> Text {
+  match step {
+    :add(count, unit) => "{if count < 0 { "-" } else { "+" }} {count.abs().with_noun(unit.noun)}"
+    :end_of_month => "end of month"
+  }
+}
+
+fn outcome_text(outcome: Outcome) -> Text {
+  match outcome {
+    :date(date) => dated(date)
+    :amount(count, unit) => {
+      noun = if unit is :months { "whole month" } else { unit.noun }
+      "{if count < 0 { "-" } else { "" }}{count.abs().with_noun(noun)}"
+    }
+  }
+}
+
+fn dated(date: Date) -> Text { "{weekday_names[date.weekday() - 1]} {date}" }
