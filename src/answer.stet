@@ -3,7 +3,7 @@ import time { Date }
 import ./measure
 import ./question { Chain, Question }
 import ./search { Unknown }
-import ./steps { Move, Step, Unit }
+import ./steps { Landing, Move, Step, Unit }
 import ./workdays { Calendar }
 
 // A forward answer has one working, and a backward one has the forward working of each start.
@@ -26,6 +26,42 @@ pub data Measurement { unit: Unit, from: Trail, to: Trail, count: Int, check: Tr
 pub data OffCalendar { step: Step, taken: Size, is_too_early: Bool }
 
 pub fn answer(question: Question, calendar: Calendar) -> Answer {
+  // Only a date that's given can cause a refusal. A start that leaves the calendar just doesn't
+  // fit.
+  claim fails == leaves_calendar(question, calendar)
+
+  // A forward answer is what its one working comes to.
+  claim if succeeds and result.conclusion is :forward(outcome) {
+    result.workings is [working]
+      and working.works_out(question, none, calendar)
+      and working.outcome() == outcome
+  }
+
+  // A backward answer repeats the range and the result that were asked for.
+  claim if succeeds and result.conclusion is :backward(_, first, last, wanted) {
+    sought(question) is some((unknown, asked))
+      and (first, last, wanted) == (unknown.first, unknown.last, asked)
+  }
+
+  // It lists every start that fits and no other, each once, and the earliest first.
+  claim if succeeds and result.conclusion is :backward(starts, ..) {
+    (every start: Date { starts.has(start) == solves(start, question, calendar) })
+      and every at in 1..starts.size { starts[at - 1] < starts[at] }
+  }
+
+  // Each start has its own working, which comes to that result.
+  claim if succeeds and result.conclusion is :backward(starts, _, _, wanted) {
+    result.workings.size == starts.size and every at, working in result.workings {
+      working.works_out(question, starts[at], calendar) and working.outcome() == wanted
+    }
+  }
+
+  // Nobody is told that no start fits when one does, or the other way around.
+  claim if succeeds {
+    result.is_found()
+      == (sought(question) is none or any start: Date { solves(start, question, calendar) })
+  }
+
   match question {
     :forward(chain) => {
       trail = follow(chain, calendar)
@@ -83,6 +119,10 @@ fn measure_chains(
   to_chain: Chain,
   calendar: Calendar,
 ) -> Measurement {
+  claim succeeds
+    == (end_of(from_chain, calendar) is :on(_) and end_of(to_chain, calendar) is :on(_))
+  claim if succeeds { result.measures(unit, from_chain, to_chain, calendar) }
+
   from = follow(from_chain, calendar)
   to = follow(to_chain, calendar)
   count = measure.between(from.end, to.end, unit, calendar)
@@ -103,6 +143,17 @@ fn account_for_months(from: Date, months: Int, to: Date) -> Trail {
 }
 
 fn follow(chain: Chain, calendar: Calendar) -> Trail {
+  claim succeeds == (end_of(chain, calendar) is :on(_))
+  claim if succeeds { result.follows(chain, calendar) }
+
+  // A refusal names the step that left the calendar, and the end that it went past.
+  claim if fails OffCalendar { step, taken, is_too_early } {
+    chain.steps.get(taken) == step
+      and steps.landing_after(chain.start, chain.steps[..taken], calendar) is :on(date)
+      and step.apply(date, calendar)
+        == if is_too_early { :before_calendar } else { :after_calendar }
+  }
+
   walk = steps.walk(chain.start, chain.steps, calendar)
   :on(end) = walk.end else {
     taken = walk.moves.size
@@ -110,4 +161,102 @@ fn follow(chain: Chain, calendar: Calendar) -> Trail {
   }
 
   Trail { start: chain.start, moves: walk.moves, end }
+}
+
+// The rest of this file defines the terms that the claims above use.
+
+// Whether this has one move for each step, in written order, and ends where they do.
+spec fn Trail.follows(self, chain: Chain, calendar: Calendar) -> Bool {
+  @start == chain.start
+    and @moves.size == chain.steps.size
+    and end_of(chain, calendar) == :on(@end)
+    and every at, move in @moves {
+      steps.is_move_at(move, at, chain.start, chain.steps, calendar)
+    }
+}
+
+// Whether this goes from one date to the other by that many months, and then by any days left over.
+spec fn Trail.accounts_for(self, from: Date, months: Int, to: Date) -> Bool {
+  reached = from.plus_months(months) else return false
+  whole = Move { step: :add(months, :months), from, to: reached }
+  rest = Move { step: :add(time.epoch_day(to) - time.epoch_day(reached), :days), from: reached, to }
+  @start == from
+    and @end == to
+    and if reached == to { @moves == [whole] } else { @moves == [whole, rest] }
+}
+
+spec fn Measurement.measures(self, unit: Unit, from: Chain, to: Chain, calendar: Calendar) -> Bool {
+  is_checked = match @check {
+    some(check) => unit is :months and check.accounts_for(@from.end, @count, @to.end)
+    none => unit is not :months
+  }
+
+  @unit == unit
+    and @from.follows(from, calendar)
+    and @to.follows(to, calendar)
+    and @count == measure.between(@from.end, @to.end, unit, calendar)
+    and is_checked
+}
+
+// Whether this is the working of `question`, with `found` in place of its question mark, if any.
+spec fn Working.works_out(self, question: Question, found: Date?, calendar: Calendar) -> Bool {
+  match (self, question, found) {
+    (:trail(trail), :forward(chain), none) => trail.follows(chain, calendar)
+    (:trail(trail), :find_start(unknown, _), some(start)) =>
+      trail.follows(Chain { start, steps: unknown.steps }, calendar)
+    (:measurement(measured), :measure(unit, from, to), none) =>
+      measured.measures(unit, from, to, calendar)
+    (:measurement(measured), :find_from(unit, unknown, to, _), some(start)) =>
+      measured.measures(unit, Chain { start, steps: unknown.steps }, to, calendar)
+    (:measurement(measured), :find_to(unit, from, unknown, _), some(start)) =>
+      measured.measures(unit, from, Chain { start, steps: unknown.steps }, calendar)
+    else => false
+  }
+}
+
+spec fn Working.outcome(self) -> Outcome {
+  match self {
+    :trail(trail) => :date(trail.end)
+    :measurement(measured) => :amount(measured.count, measured.unit)
+  }
+}
+
+spec fn end_of(chain: Chain, calendar: Calendar) -> Landing {
+  steps.landing_after(chain.start, chain.steps, calendar)
+}
+
+// Whether the steps from a date that the question gives go past an end of the calendar.
+spec fn leaves_calendar(question: Question, calendar: Calendar) -> Bool {
+  match question {
+    :forward(known) | :find_from(_, _, known, _) | :find_to(_, known, _, _) =>
+      end_of(known, calendar) is not :on(_)
+    :measure(_, from, to) =>
+      end_of(from, calendar) is not :on(_) or end_of(to, calendar) is not :on(_)
+    :find_start(..) => false
+  }
+}
+
+// What a backward question asks for, and the result that it gives.
+spec fn sought(question: Question) -> (Unknown, Outcome)? {
+  match question {
+    :forward(_) | :measure(..) => none
+    :find_start(unknown, due) => (unknown, :date(due))
+    :find_from(unit, unknown, _, count) | :find_to(unit, _, unknown, count) =>
+      (unknown, :amount(count, unit))
+  }
+}
+
+// Whether `start` is in range, and makes the question true in place of its question mark. This
+// doesn't mention the search's goals, so that choosing the wrong one can't go unnoticed.
+spec fn solves(start: Date, question: Question, calendar: Calendar) -> Bool {
+  (unknown, _) = sought(question) else return false
+  :on(end) = steps.landing_after(start, unknown.steps, calendar) else return false
+  unknown.first <= start <= unknown.last and match question {
+    :forward(_) | :measure(..) => false
+    :find_start(_, due) => end == due
+    :find_from(unit, _, to, count) =>
+      end_of(to, calendar) is :on(known) and measure.between(end, known, unit, calendar) == count
+    :find_to(unit, from, _, count) =>
+      end_of(from, calendar) is :on(known) and measure.between(known, end, unit, calendar) == count
+  }
 }

@@ -100,7 +100,13 @@ spec fn Landing.then(self, step: Step, calendar: Calendar) -> Landing {
 }
 
 // Whether `move` is the step at position `at`, taken from where the steps before it ended.
-spec fn is_move_at(move: Move, at: Int, start: Date, steps: [Step], calendar: Calendar) -> Bool {
+pub spec fn is_move_at(
+  move: Move,
+  at: Int,
+  start: Date,
+  steps: [Step],
+  calendar: Calendar,
+) -> Bool {
   0 <= at < steps.size
     and move.step == steps[at]
     and landing_after(start, steps[..at], calendar) == :on(move.from)
