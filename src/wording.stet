@@ -12,6 +12,11 @@ type Row = List<Text>
 const weekday_names = ["Mon", "Tue", "Wed", "Thu", "Fri", "Sat", "Sun"]
 
 pub fn answer_text(reply: Answer, calendar: Calendar) -> Text {
+  // Every working is printed, in order, and then the conclusion.
+  claim result
+    == reply.workings.flat_map(working => working_text(working, calendar).bytes)
+      + conclusion_text(reply.conclusion).bytes
+
   var text = ""
   for working in reply.workings { text.add(working_text(working, calendar)) }
   text.add(conclusion_text(reply.conclusion))
@@ -25,27 +30,50 @@ pub fn refusal_text(refusal: OffCalendar) -> Text {
 }
 
 fn conclusion_text(conclusion: Conclusion) -> Text {
+  claim if conclusion is :forward(outcome) { result == "Answer: {outcome_text(outcome)}\n" }
+  claim if conclusion is :backward(starts, first, last, wanted) {
+    result == summary(starts.size, first, last, wanted) + listed(starts)
+  }
+
   match conclusion {
     :forward(outcome) => "Answer: {outcome_text(outcome)}\n"
-    :backward(starts, first, last, wanted) => {
-      count = if starts.is_empty() { "no start" } else { starts.size.with_noun("start") }
-      verb = if starts.size > 1 { "give" } else { "gives" }
-      "Answer: {count} from {first} to {last} {verb} {outcome_text(wanted)}\n{listed(starts)}"
-    }
+    :backward(starts, first, last, wanted) =>
+      summary(starts.size, first, last, wanted) + listed(starts)
   }
 }
 
+fn summary(found: Size, first: Date, last: Date, wanted: Outcome) -> Text {
+  claim result.starts_with("Answer: no start") == (found == 0)
+
+  count = if found == 0 { "no start" } else { found.with_noun("start") }
+  verb = if found > 1 { "give" } else { "gives" }
+  "Answer: {count} from {first} to {last} {verb} {outcome_text(wanted)}\n"
+}
+
 fn listed(starts: [Date]) -> Text {
+  claim result == starts.flat_map(start => "  {dated(start)}\n".bytes)
+
   var text = ""
   for start in starts { text.add("  {dated(start)}\n") }
   text
 }
 
 fn working_text(working: Working, calendar: Calendar) -> Text {
+  claim result.starts_with(unicode.format_table(working_rows(working, calendar), []))
+
   "{unicode.format_table(working_rows(working, calendar), [])}\n"
 }
 
 fn working_rows(working: Working, calendar: Calendar) -> List<Row> {
+  claim if working is :trail(trail) { result == trail_rows("start", trail, calendar) }
+  claim if working is :measurement(measured) {
+    result
+      == trail_rows("from", measured.from, calendar)
+        + trail_rows("to", measured.to, calendar)
+        + [measure_row(measured, calendar)]
+        + if measured.check is some(check) { trail_rows("check", check, calendar) } else { [] }
+  }
+
   match working {
     :trail(trail) => trail_rows("start", trail, calendar)
     :measurement(measured) => {
@@ -59,6 +87,14 @@ fn working_rows(working: Working, calendar: Calendar) -> List<Row> {
 }
 
 fn measure_row(measured: Measurement, calendar: Calendar) -> Row {
+  claim result.size >= 2 and result[1] == outcome_text(:amount(measured.count, measured.unit))
+  claim result[2..]
+    == if measured.unit is :working_days {
+      holiday_remark(measured.from.end, measured.to.end, calendar)
+    } else {
+      []
+    }
+
   var row: Row = ["measure", outcome_text(:amount(measured.count, measured.unit))]
   if measured.unit is :working_days {
     row.append(holiday_remark(measured.from.end, measured.to.end, calendar))
@@ -68,12 +104,24 @@ fn measure_row(measured: Measurement, calendar: Calendar) -> Row {
 }
 
 fn trail_rows(label: Str, trail: Trail, calendar: Calendar) -> List<Row> {
+  // The start has a row, and then each step has one, in order.
+  claim result.size == 1 + trail.moves.size and result[0] == [label, dated(trail.start)]
+  claim every at, move in trail.moves { result[1 + at] == move_row(move, calendar) }
+
   var rows: List<Row> = [[label, dated(trail.start)]]
   for move in trail.moves { rows.push(move_row(move, calendar)) }
   rows
 }
 
 fn move_row(move: Move, calendar: Calendar) -> Row {
+  claim result.size >= 2
+    and result[0].ends_with(step_text(move.step))
+    and result[1] == dated(move.to)
+  claim (result.size > 2 and result[2].starts_with("pulled back")) == move.is_pulled_back()
+  claim if move.step is :add(_, :working_days) {
+    result[2..] == holiday_remark(move.from, move.to, calendar)
+  }
+
   var row: Row = ["  {step_text(move.step)}", dated(move.to)]
   if move.is_pulled_back() { row.push(pull_back_text(move)) }
   if move.step is :add(_, :working_days) {
@@ -85,10 +133,18 @@ fn move_row(move: Move, calendar: Calendar) -> Row {
 
 // The cell that names the holidays between two dates, or no cell if there are none.
 fn holiday_remark(from: Date, to: Date, calendar: Calendar) -> List<Text> {
+  claim result.is_empty() == calendar.holidays_passed(from, to).is_empty()
+  claim every cell in result {
+    cell.starts_with("skips")
+      and cell.ends_with(comma_separated(calendar.holidays_passed(from, to)))
+  }
+
   passed = calendar.holidays_passed(from, to)
   if passed.is_empty() { return [] }
-  ["skips {passed.size.with_noun("holiday")}: {passed.map(date => "{date}").join(", ")}"]
+  ["skips {passed.size.with_noun("holiday")}: {comma_separated(passed)}"]
 }
+
+fn comma_separated(dates: [Date]) -> Text { dates.map(date => "{date}").join(", ") }
 
 fn pull_back_text(move: Move) -> Text {
   month = "{time.month_names[move.to.month - 1]} {move.to.year.zero_pad(4)}"
@@ -112,4 +168,8 @@ fn outcome_text(outcome: Outcome) -> Text {
   }
 }
 
-fn dated(date: Date) -> Text { "{weekday_names[date.weekday() - 1]} {date}" }
+fn dated(date: Date) -> Text {
+  claim result.size == 14 and Date.parse(result.bytes[4..]) == date
+
+  "{weekday_names[date.weekday() - 1]} {date}"
+}
