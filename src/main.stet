@@ -25,6 +25,24 @@ Options is cli.Cli { words as "EXPRESSION", holidays as "--holidays DATES" }
 fn refuse(message: Str) -> u8 { io.report(2, "datecalc: {system.unquoted_line(message)}") }
 
 fn main() -> u8 {
+  // What's written is the answer to the question that was read, under the holidays that were read.
+  claim before io.write_stdout(written) {
+    last question.parse returned parsed
+      and last question.parse_dates returned days_off
+      and answer.answer(parsed, Calendar(days_off)) returns given
+      and written == wording.answer_text(given, Calendar(days_off)).bytes
+  }
+
+  // Every answer is written, and the exit code says whether it arrived and whether a start fits.
+  claim every answer.answer returned given {
+    io.write_stdout.calls.size == 1
+      and result == if io.write_stdout failed _ { 3 } else if given.is_found() { 0 } else { 1 }
+  }
+
+  claim if question.parse_dates failed _ or question.parse failed _ or answer.answer failed _ {
+    result == 2 and io.write_stdout never called
+  }
+
   options = cli.read<Options>("datecalc") catch e { return cli.report(e) }
   holidays = question.parse_dates(options.holidays.join(" ")) catch e {
     return refuse("--holidays: {e.message}")
