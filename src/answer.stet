@@ -26,6 +26,8 @@ pub data Measurement { unit: Unit, from: Trail, to: Trail, count: Int, check: Tr
 pub data OffCalendar { step: Step, taken: Size, is_too_early: Bool }
 
 pub fn answer(question: Question, calendar: Calendar) -> Answer {
+  claim never panics
+
   // Only a date that's given can cause a refusal. A start that leaves the calendar just doesn't
   // fit.
   claim fails == leaves_calendar(question, calendar)
