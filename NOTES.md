@@ -24,6 +24,7 @@
 - A measure back in time isn't always the opposite of the one forward. Friday to Saturday is 0
   working days, but Saturday to Friday is -1, because Saturday - 1 working day is Friday.
 - A start whose steps leave the years 0000 to 9999 has no result, even if later steps would come
-  back. Going forward that's an error, and going backward it's a start that doesn't fit.
+  back. Going forward that's an error, and going backward it's a start that doesn't fit. If it's
+  the known date of a backward measure, that's an error too.
 - A number may group its thousands with commas, as answers do. Any other comma in it is refused.
 - A `-` step needs a space between it and a date, or its dash is read as part of the date.

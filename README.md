@@ -61,17 +61,35 @@ The exit code is 0 for an answer, 1 if no start fits, 2 for a mistake or a step 
 calendar, and 3 if the output couldn't be written.
 
 ## What's proved, and what's tested
-These are proved for every date, range, list of steps and list of holidays:
-- The backward search finds every date in the range that gives the result, and no other. It finds
-  each once, earliest first.
-- Steps apply in written order, and each does what the table above says.
-- A step is marked as pulled back exactly when it moves by months into a month that lacks its day.
-- Adding or measuring working days counts exactly the weekdays that aren't holidays. A step of one
-  or more lands on such a day.
+The proofs begin once the expression and the holidays have been read. These hold for every kind of
+question, and for every date, range, list of steps and list of holidays:
+- A backward answer lists every date in the range that gives the result, and no other. It lists each
+  once, earliest first, with its own working. It says "no start" exactly when none fits.
+- Steps apply in written order, and each does what the table above says. The working has a row for
+  the start and then one for each step, in order, with the date that it reached.
+- A step's row says "pulled back" exactly when it moves by months into a month that lacks its day.
+  That includes the check under a measure in months.
+- Adding or measuring working days counts exactly the weekdays that aren't holidays, even from or
+  to a day off. A step of one or more lands on a working day.
+- The holidays that are found for a step or a measure in working days are exactly those on weekdays
+  along the way, each once and in order. With the days counted, they make up all of those weekdays.
 - Measuring from a date to where one step of days, working days or months landed gives that step's
   count. A measure in months is the most that fit between the two dates.
+- A question that was understood is refused exactly when the steps from a date that it gives leave
+  the calendar. Working out an answer never panics.
+- The command writes the answer to the question that it read, and exits with 0, 1 or 3 as above. If
+  it refuses the expression or the holidays, it writes no answer and exits with 2.
 
-Reading the expression and the holidays, handing them to the search, and printing the working and
-the answer are only tested. That includes the words "pulled back" and "no start", and the names of
-skipped holidays. Generated questions are compared, line for line, with a model that goes one day at
-a time and tries every start.
+These are only tested:
+- **Reading** the command line, the expression and the holidays, and so the rule that a mistake is
+  refused. Generated questions have to read back as they were written. Tests also drop, add and
+  replace each word of five expressions, and try dates that don't exist.
+- **The rest of the wording**: how a step, a count, a weekday and a list of holidays are written, what
+  follows "pulled back", the count, range and result in a backward answer's "Answer:" line, the
+  messages for mistakes, and laying the rows out as a table. The proofs about what's printed assume
+  that this code returns.
+
+For the wording, whole answers are compared, line for line, with a model that goes one day at a time
+and tries every start. Its questions fall around a leap day, a century's end with and without one,
+both ends of the calendar, and months drawn from all of it. Their steps count at most 14, so longer
+counts are compared with one walk through all 10,000 years.
