@@ -36,3 +36,6 @@ expect_exit 2 "$PROGRAM"
 
 expect_exit 0 "$PROGRAM" --help
 expect_text out usage
+
+expect_exit 3 sh -c '"$PROGRAM" --help 1< /dev/null'
+expect_text err 'the output was lost'
