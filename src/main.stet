@@ -22,6 +22,9 @@ type Words = List<Text> where it.size > 0
 
 Options is cli.Cli { words as "EXPRESSION", holidays as "--holidays DATES" }
 
+// All output goes through the one call that says whether it arrived.
+claim never uses Console except [io.write_stdout]
+
 fn refuse(message: Str) -> u8 { io.report(2, "datecalc: {system.unquoted_line(message)}") }
 
 fn main() -> u8 {
@@ -38,6 +41,8 @@ fn main() -> u8 {
     io.write_stdout.calls.size == 1
       and result == if io.write_stdout failed _ { 3 } else if given.is_found() { 0 } else { 1 }
   }
+
+  claim (result == 3) == (io.write_stdout failed _)
 
   claim if question.parse_dates failed _ or question.parse failed _ or answer.answer failed _ {
     result == 2 and io.write_stdout never called
