@@ -27,13 +27,20 @@ claim never uses Console except [io.write_stdout]
 
 fn refuse(message: Str) -> u8 { io.report(2, "datecalc: {system.unquoted_line(message)}") }
 
+// Returns `exit_code` if the text arrived.
+fn print(text: Str, exit_code: u8) -> u8 {
+  io.write_stdout(text) catch e { return io.report(3, "datecalc: the output was lost: {e}") }
+  exit_code
+}
+
 fn main() -> u8 {
   // What's written is the answer to the question that was read, under the holidays that were read.
   claim before io.write_stdout(written) {
-    last question.parse returned parsed
-      and last question.parse_dates returned days_off
-      and answer.answer(parsed, Calendar(days_off)) returns given
-      and written == wording.answer_text(given, Calendar(days_off)).bytes
+    cli.parse<Options> failed _
+      or (last question.parse returned parsed
+        and last question.parse_dates returned days_off
+        and answer.answer(parsed, Calendar(days_off)) returns given
+        and written == wording.answer_text(given, Calendar(days_off)).bytes)
   }
 
   // Every answer is written, and the exit code says whether it arrived and whether a start fits.
@@ -48,7 +55,12 @@ fn main() -> u8 {
     result == 2 and io.write_stdout never called
   }
 
-  options = cli.read<Options>("datecalc") catch e { return cli.report(e) }
+  arguments = Env.args().map(argument => argument.text())
+  options = cli.parse<Options>("datecalc", arguments) catch e {
+    if e.reason is not :help { return io.report(2, "datecalc: {e} (see --help)") }
+    return print(e.help.map(line => "{line.unquoted()}\n").join(""), 0)
+  }
+
   holidays = question.parse_dates(options.holidays.join(" ")) catch e {
     return refuse("--holidays: {e.message}")
   }
@@ -56,7 +68,5 @@ fn main() -> u8 {
   asked = question.parse(options.words.join(" ")) catch e { return refuse(e.message) }
   calendar = Calendar(holidays)
   reply = answer.answer(asked, calendar) catch e { return refuse(wording.refusal_text(e)) }
-  text = wording.answer_text(reply, calendar)
-  io.write_stdout(text) catch e { return io.report(3, "datecalc: the output was lost: {e}") }
-  if reply.is_found() { 0 } else { 1 }
+  print(wording.answer_text(reply, calendar), if reply.is_found() { 0 } else { 1 })
 }

@@ -183,3 +183,7 @@ test "if the output can't be written, it exits with 3, whatever the answer was" 
     expect process.stderr() == "datecalc: the output was lost: \"standard output\": it's closed\n"
   })
 }
+
+test "a mistake in the command line points to the help" with scenarios {
+  expect_refusal("--holidays", "--holidays needs a value after it: DATES (see --help)")
+}
