@@ -39,3 +39,8 @@ expect_text out usage
 
 expect_exit 3 sh -c '"$PROGRAM" --help 1< /dev/null'
 expect_text err 'the output was lost'
+
+# A spreadsheet's "CSV UTF-8" begins with a byte-order mark, and ends its lines with CR LF.
+printf '\357\273\2772027-03-26\r\n2027-03-29\r\n' > holidays.txt
+expect_exit 0 "$PROGRAM" --holidays "$(cat holidays.txt)" '2027-03-25 + 1 working day'
+expect_text out 'Answer: Tue 2027-03-30'
