@@ -46,6 +46,30 @@ test "a list of dates may use commas, spaces or lines" {
   expect parse_dates("2027-12-25 Christmas") fails Mistake { .. }
 }
 
+// The ways in which editors and spreadsheets save a list of dates.
+data SavedList { dates: List<Date>, has_byte_order_mark: Bool, gap: Gap, ends_with_gap: Bool }
+
+table Gap    | spelling: Str {
+  lf         | "\n"
+  cr_lf      | "\r\n"
+  cr         | "\r"
+  blank_line | "\r\n\r\n"
+  tab        | "\t"
+  comma      | ","
+  comma_line | ",\r\n"
+}
+
+fn SavedList.contents(self) -> Text {
+  mark = if @has_byte_order_mark { "\u{feff}" } else { "" }
+  ending = if @ends_with_gap and not @dates.is_empty() { @gap.spelling } else { "" }
+  "{mark}{@dates.map(day => "{day}").join(@gap.spelling)}{ending}"
+}
+
+test "files of holidays read back, however they were saved" (files: List<SavedList>) {
+  text = files.map(file => file.contents()).join(" ")
+  expect parse_dates(text) == files.flat_map(file => file.dates)
+}
+
 test "a measure has a unit and two dates, each with its own steps" {
   from = Chain { start: date("2027-01-01"), steps: [:end_of_month] }
   to = Chain { start: date("2027-06-01"), steps: [:add(1, :days)] }
