@@ -20,6 +20,7 @@
 ## Other rules
 - Adding 0 working days leaves a date where it is, even on a weekend or a holiday.
 - A holiday on a weekend isn't moved to a weekday, and the working doesn't name it.
+- Among the holidays, a byte-order mark counts as a space, so a file that a spreadsheet saved is read.
 - Words may be in either case, and a unit may be singular or plural whatever its count.
 - A measure back in time isn't always the opposite of the one forward. Friday to Saturday is 0
   working days, but Saturday to Friday is -1, because Saturday - 1 working day is Friday.

@@ -56,7 +56,9 @@ pub fn parse(text: Str) -> Question {
 
 // Reads dates that are separated by commas or whitespace.
 pub fn parse_dates(text: Str) -> List<Date> {
-  var input = scan.new(text), dates = List<Date>()
+  // The text may come from several files, and each may begin with a byte-order mark.
+  unmarked = text.replace("\u{feff}", " ")
+  var input = scan.new(unmarked), dates = List<Date>()
   while input.skip_to_token() is not none {
     dates.push(read_date(edit input))
     _ = input.eat_token(",")

@@ -44,6 +44,7 @@ test "a list of dates may use commas, spaces or lines" {
   expect parse_dates("2027-12-25,2027-01-01, 2027-05-03\r\n2027-01-01\n").size == 4
   expect parse_dates("").is_empty()
   expect parse_dates("2027-12-25 Christmas") fails Mistake { .. }
+  expect parse_dates("2027-12\u{feff}-25") fails Mistake { .. }
 }
 
 // The ways in which editors and spreadsheets save a list of dates.
