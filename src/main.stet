@@ -34,7 +34,8 @@ fn print(text: Str, exit_code: u8) -> u8 {
 }
 
 fn main() -> u8 {
-  // What's written is the answer to the question that was read, under the holidays that were read.
+  // Apart from the help, what's written is the answer to the question that was read, under the
+  // holidays that were read.
   claim before io.write_stdout(written) {
     cli.parse<Options> failed _
       or (last question.parse returned parsed
@@ -42,6 +43,15 @@ fn main() -> u8 {
         and answer.answer(parsed, Calendar(days_off)) returns given
         and written == wording.answer_text(given, Calendar(days_off)).bytes)
   }
+
+  // The whole command line is read, and a question that was understood is always worked out.
+  claim after cli.parse<Options> returned given {
+    question.parse_dates(given.holidays.join(" ")) called
+      and (question.parse_dates failed _ or question.parse(given.words.join(" ")) called)
+  }
+
+  claim cli.parse<Options> called
+  claim after question.parse returned _ { answer.answer called }
 
   // Every answer is written, and the exit code says whether it arrived and whether a start fits.
   claim every answer.answer returned given {

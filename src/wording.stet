@@ -59,7 +59,7 @@ fn listed(starts: [Date]) -> Text {
 }
 
 fn working_text(working: Working, calendar: Calendar) -> Text {
-  claim result.starts_with(unicode.format_table(working_rows(working, calendar), []))
+  claim result.trim_suffix("\n") == unicode.format_table(working_rows(working, calendar), [])
 
   "{unicode.format_table(working_rows(working, calendar), [])}\n"
 }
@@ -159,6 +159,8 @@ fn step_text(step: Step) -> Text {
 }
 
 fn outcome_text(outcome: Outcome) -> Text {
+  claim if outcome is :date(date) { result == dated(date) }
+
   match outcome {
     :date(date) => dated(date)
     :amount(count, unit) => {
