@@ -6,6 +6,11 @@
 - **Is January 31 to February 28 a month?** Here it is, because January 31 + 1 month is February 28.
 - **May both dates of a measure be unknown at once?** Here either may be, but not both, since the
   answer would be pairs of dates and not a list of starts.
+- **Should an empty `--holidays` be refused?** Here it means no holidays. So if the file's name in
+  `--holidays "$(cat holidays.txt)"` is mistyped, `cat` complains, but the answer still comes, with
+  exit code 0, and counts the holidays as working days. Refusing it would refuse an empty file too.
+- **When a step of a measure leaves the calendar, should the message say which date it follows?**
+  Here it gives only the step and its number, so it's unclear if both dates have that same step.
 
 ## Rules that must always hold
 1. A backward answer leaves out no date in my range that gives my result, and says so if none does.
@@ -20,7 +25,7 @@
 ## Other rules
 - Adding 0 working days leaves a date where it is, even on a weekend or a holiday.
 - A holiday on a weekend isn't moved to a weekday, and the working doesn't name it.
-- Among the holidays, a byte-order mark counts as a space, so a file that a spreadsheet saved is read.
+- Among the holidays, a byte-order mark counts as a space, since spreadsheets begin files with one.
 - Words may be in either case, and a unit may be singular or plural whatever its count.
 - A measure back in time isn't always the opposite of the one forward. Friday to Saturday is 0
   working days, but Saturday to Friday is -1, because Saturday - 1 working day is Friday.

@@ -79,11 +79,12 @@ question, and for every date, range, list of steps and list of holidays:
   the calendar. Working out an answer never panics.
 - The command writes the answer to the question that it read, and exits with 0, 1 or 3 as above. If
   it refuses the expression or the holidays, it writes no answer and exits with 2.
+- It exits with 3 exactly when its output couldn't be written, whether that's an answer or the help.
 
 These are only tested:
 - **Reading** the command line, the expression and the holidays, and so the rule that a mistake is
-  refused. Generated questions have to read back as they were written. Tests also drop, add and
-  replace each word of five expressions, and try dates that don't exist.
+  refused. Generated questions and files of holidays have to read back as they were written. Tests
+  also drop, add and replace each word of five expressions, and try dates that don't exist.
 - **The rest of the wording**: how a step, a count, a weekday and a list of holidays are written, what
   follows "pulled back", the count, range and result in a backward answer's "Answer:" line, the
   messages for mistakes, and laying the rows out as a table. The proofs about what's printed assume
