@@ -90,6 +90,38 @@ test "a holiday that doesn't exist is refused" with scenarios {
   )
 }
 
+test "a --holidays with no dates is refused, whatever else is given" with scenarios {
+  arguments = each(
+    "--holidays '' '2027-03-24 + 3 working days'",
+    "--holidays 2027-03-26 --holidays '\u{feff} \r\n' '2027-03-24 + 3 working days'",
+    "--holidays= --holidays 2027-03-26 '2027-03-24 + 3 days'",
+  )
+
+  expect_refusal(
+    arguments,
+    "--holidays: no dates were given; leave the option out if there are no holidays",
+  )
+}
+
+test "a --holidays with only a comma is refused, even after one with dates" with scenarios {
+  expect_refusal(
+    "--holidays 2027-03-26 --holidays , '2027-03-24 + 3 working days'",
+    `--holidays: expected a date, written as YYYY-MM-DD, at ","`,
+  )
+}
+
+test "the holidays may all fall on weekends" with scenarios {
+  expect_output(
+    "--holidays 2027-03-27 '2027-03-24 + 3 working days'",
+    """
+      start               Wed 2027-03-24
+        + 3 working days  Mon 2027-03-29
+
+      Answer: Mon 2027-03-29
+      """,
+  )
+}
+
 test "a measure shows the steps of both dates, and the holidays between them" with scenarios {
   expect_output(
     "--holidays 2027-01-01 'working days from 2026-12-01 end of month to 2027-01-08'",
