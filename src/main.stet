@@ -44,6 +44,15 @@ fn main() -> u8 {
         and written == wording.answer_text(given, Calendar(days_off)).bytes)
   }
 
+  // Nothing is worked out unless every --holidays held a date, and all of its dates are days off.
+  claim before answer.answer(_, office) {
+    last cli.parse<Options> returned given and every list in given.holidays {
+      question.parse_dates(list) returns dates
+        and not dates.is_empty()
+        and every date in dates { not office.is_working(date.day_number()) }
+    }
+  }
+
   // The whole command line is read, and a question that was understood is always worked out.
   claim after cli.parse<Options> returned given {
     question.parse_dates(given.holidays.join(" ")) called
