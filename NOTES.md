@@ -6,9 +6,6 @@
 - **Is January 31 to February 28 a month?** Here it is, because January 31 + 1 month is February 28.
 - **May both dates of a measure be unknown at once?** Here either may be, but not both, since the
   answer would be pairs of dates and not a list of starts.
-- **Should an empty `--holidays` be refused?** Here it means no holidays. So if the file's name in
-  `--holidays "$(cat holidays.txt)"` is mistyped, `cat` complains, but the answer still comes, with
-  exit code 0, and counts the holidays as working days. Refusing it would refuse an empty file too.
 - **When a step of a measure leaves the calendar, should the message say which date it follows?**
   Here it gives only the step and its number, so it's unclear if both dates have that same step.
 
@@ -21,11 +18,13 @@
 6. Measuring agrees with adding: if I add some days, working days or months, and measure from where
    I started, I get the same number back.
 7. A date that doesn't exist, or an expression that isn't understood, is refused and never guessed at.
+8. If I get an answer, every `--holidays` that I gave held at least one date.
 
 ## Other rules
 - Adding 0 working days leaves a date where it is, even on a weekend or a holiday.
 - A holiday on a weekend isn't moved to a weekday, and the working doesn't name it.
 - Among the holidays, a byte-order mark counts as a space, since spreadsheets begin files with one.
+- Each `--holidays` is a list of its own. It may end with a comma, but not begin with one.
 - Words may be in either case, and a unit may be singular or plural whatever its count.
 - A measure back in time isn't always the opposite of the one forward. Friday to Saturday is 0
   working days, but Saturday to Friday is -1, because Saturday - 1 working day is Friday.

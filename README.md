@@ -55,7 +55,9 @@ A measure in working days counts B and not A. One in months gives the whole mont
 to A without passing B, and the working shows the days left over.
 
 `--holidays` takes dates separated by commas, spaces or lines, so for a file of them write
-`--holidays "$(cat holidays.txt)"`.
+`--holidays "$(cat holidays.txt)"`. One that has no dates is refused, which catches a mistyped name
+or an empty file. Leave the option out if there are no holidays. If several files are joined into one
+value, a missing one can't be noticed, so give each file its own `--holidays`.
 
 The exit code is 0 for an answer, 1 if no start fits, 2 for a mistake or a step that leaves the
 calendar, and 3 if the output couldn't be written.

@@ -223,7 +223,7 @@ fn reply_to(text: Str, calendar: Calendar) -> Reply {
 
 // Expects the same reply to `text` as the model gives, or the same refusal.
 fn Office.expect_reply(self, text: Str, model: fn() -> Reply fails Refusal) {
-  calendar = Calendar(question.parse_dates(@holidays.map(page => page.iso()).join(",")))
+  calendar = Calendar(question.parse_holidays(@holidays.map(page => page.iso())))
   wanted = model() catch refusal {
     expect reply_to(text, calendar) fails Refusal { message: refusal.message }
     return

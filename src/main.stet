@@ -39,7 +39,7 @@ fn main() -> u8 {
   claim before io.write_stdout(written) {
     cli.parse<Options> failed _
       or (last question.parse returned parsed
-        and last question.parse_dates returned days_off
+        and last question.parse_holidays returned days_off
         and answer.answer(parsed, Calendar(days_off)) returns given
         and written == wording.answer_text(given, Calendar(days_off)).bytes)
   }
@@ -55,8 +55,8 @@ fn main() -> u8 {
 
   // The whole command line is read, and a question that was understood is always worked out.
   claim after cli.parse<Options> returned given {
-    question.parse_dates(given.holidays.join(" ")) called
-      and (question.parse_dates failed _ or question.parse(given.words.join(" ")) called)
+    question.parse_holidays(given.holidays) called
+      and (question.parse_holidays failed _ or question.parse(given.words.join(" ")) called)
   }
 
   claim cli.parse<Options> called
@@ -70,7 +70,7 @@ fn main() -> u8 {
 
   claim (result == 3) == (io.write_stdout failed _)
 
-  claim if question.parse_dates failed _ or question.parse failed _ or answer.answer failed _ {
+  claim if question.parse_holidays failed _ or question.parse failed _ or answer.answer failed _ {
     result == 2 and io.write_stdout never called
   }
 
@@ -80,7 +80,7 @@ fn main() -> u8 {
     return print(e.help.map(line => "{line.unquoted()}\n").join(""), 0)
   }
 
-  holidays = question.parse_dates(options.holidays.join(" ")) catch e {
+  holidays = question.parse_holidays(options.holidays) catch e {
     return refuse("--holidays: {e.message}")
   }
 

@@ -54,17 +54,41 @@ pub fn parse(text: Str) -> Question {
   fail expected(input, "a step, such as + 3 days or end of month")
 }
 
-// Reads dates that are separated by commas or whitespace.
+// Reads each list by itself, so that the dates in one can't hide that another has none.
+pub fn parse_holidays(lists: [Text]) -> List<Date> {
+  claim if succeeds {
+    every list in lists {
+      parse_dates(list) returns dates and every date in dates { result.has(date) }
+    }
+  }
+
+  claim if succeeds {
+    every date in result {
+      any list in lists { parse_dates(list) returns dates and dates.has(date) }
+    }
+  }
+
+  var holidays = List<Date>()
+  for list in lists { holidays.append(parse_dates(list)) }
+  holidays
+}
+
+// Reads one or more dates that are separated by commas or whitespace.
 pub fn parse_dates(text: Str) -> List<Date> {
+  claim if succeeds { not result.is_empty() }
+
+  if text.is_blank() {
+    fail Mistake { message: "no dates were given; leave the option out if there are no holidays" }
+  }
+
   // The text may come from several files, and each may begin with a byte-order mark.
   unmarked = text.replace("\u{feff}", " ")
   var input = scan.new(unmarked), dates = List<Date>()
-  while input.skip_to_token() is not none {
+  loop {
     dates.push(read_date(edit input))
     _ = input.eat_token(",")
+    if input.skip_to_token() is none { return dates }
   }
-
-  dates
 }
 
 // Says what should have come next, and quotes the rest of the input to show where.

@@ -42,9 +42,16 @@ test "damaged text is read or refused, and never panics" (position: u8, inserted
 
 test "a list of dates may use commas, spaces or lines" {
   expect parse_dates("2027-12-25,2027-01-01, 2027-05-03\r\n2027-01-01\n").size == 4
-  expect parse_dates("").is_empty()
   expect parse_dates("2027-12-25 Christmas") fails Mistake { .. }
   expect parse_dates("2027-12\u{feff}-25") fails Mistake { .. }
+}
+
+const no_dates = "no dates were given; leave the option out if there are no holidays"
+
+test "a blank list is refused, but there needn't be a list" {
+  blank = each("", " \t\r\n\u{c}", "\u{feff}\u{feff}", "\u{b}\u{a0}\u{3000}")
+  expect parse_holidays([blank]) fails Mistake { message: no_dates }
+  expect parse_holidays([]).is_empty()
 }
 
 // The ways in which editors and spreadsheets save a list of dates.
@@ -67,8 +74,20 @@ fn SavedList.contents(self) -> Text {
 }
 
 test "files of holidays read back, however they were saved" (files: List<SavedList>) {
-  text = files.map(file => file.contents()).join(" ")
-  expect parse_dates(text) == files.flat_map(file => file.dates)
+  lists = files.map(file => file.contents())
+  dates = files.flat_map(file => file.dates)
+  if files.any(file => file.dates.is_empty()) {
+    expect parse_holidays(lists) fails Mistake { message: no_dates }
+  } else {
+    expect parse_holidays(lists) == dates
+  }
+
+  // Once they're joined, an empty file can't be noticed beside one that has dates.
+  if dates.is_empty() {
+    expect parse_dates(lists.join(" ")) fails Mistake { message: no_dates }
+  } else {
+    expect parse_dates(lists.join(" ")) == dates
+  }
 }
 
 test "a measure has a unit and two dates, each with its own steps" {
