@@ -90,6 +90,14 @@ test "a holiday that doesn't exist is refused" with scenarios {
   )
 }
 
+test "a mistake among the holidays quotes only the bad entry" with scenarios {
+  holidays = "2027-01-01\r\n26/03/2027\r\n2027-03-29\r\n2027-05-03"
+  expect_refusal(
+    "--holidays '{holidays}' '2027-03-24 + 3 working days'",
+    `--holidays: expected a date, written as YYYY-MM-DD, at "26/03/2027"`,
+  )
+}
+
 test "a --holidays with no dates is refused, whatever else is given" with scenarios {
   arguments = each(
     "--holidays '' '2027-03-24 + 3 working days'",
