@@ -62,6 +62,8 @@ table Gap    | spelling: Str {
   cr_lf      | "\r\n"
   cr         | "\r"
   blank_line | "\r\n\r\n"
+  space      | " "
+  form_feed  | "\u{c}"
   tab        | "\t"
   comma      | ","
   comma_line | ",\r\n"
@@ -87,6 +89,47 @@ test "files of holidays read back, however they were saved" (files: List<SavedLi
     expect parse_dates(lists.join(" ")) fails Mistake { message: no_dates }
   } else {
     expect parse_dates(lists.join(" ")) == dates
+  }
+}
+
+// The ways in which an entry fails to be written as a date.
+type Slip = slashes | cut_short | extra_digit | time_of_day | semicolon | quoted | label(Text)
+
+fn Slip.entry(self, day: Date) -> Text {
+  match self {
+    :slashes => "{day.day}/{day.month}/{day.year}"
+    :cut_short => "{day}"[..9]
+    :extra_digit => "{day}0"
+    :time_of_day => "{day}T00:00"
+    :semicolon => "{day};{day}"
+    :quoted => "\"{day}\""
+    :label(text) => "Noël{text.replace(",", "").replace("\u{feff}", "").words().list().join("")}"
+  }
+}
+
+test "the first bad entry is quoted whole, and alone" (
+  good: List<Date>,
+  gap: Gap,
+  slip: Slip,
+  day: Date,
+  rest: Text?,
+) {
+  before = good.map(holiday => "{holiday}{gap.spelling}").join("")
+  after = rest.map(text => "{gap.spelling}{text}") else ""
+  message = "expected a date, written as YYYY-MM-DD, at \"{slip.entry(day)}\""
+  expect parse_dates("{before}{slip.entry(day)}{after}") fails Mistake { message: message }
+}
+
+test "a stray comma is quoted alone" (good: List<Date>, is_spaced: Bool, rest: Text) {
+  before = good.map(holiday => "{holiday},").join("") + if is_spaced { "\n" } else { "" }
+  expect parse_dates("{before},{rest}") fails Mistake {
+    message: `expected a date, written as YYYY-MM-DD, at ","`,
+  }
+}
+
+test "a holiday that doesn't exist is named, whatever follows it" {
+  expect parse_dates("2027-02-30{each("", "T00:00", " Easter", ",,")}") fails Mistake {
+    message: "there is no such date as 2027-02-30",
   }
 }
 
