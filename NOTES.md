@@ -25,6 +25,8 @@
 - A holiday on a weekend isn't moved to a weekday, and the working doesn't name it.
 - Among the holidays, a byte-order mark counts as a space, since spreadsheets begin files with one.
 - Each `--holidays` is a list of its own. It may end with a comma, but not begin with one.
+- A mistake among the holidays quotes the first bad entry, from its start to the next comma, space or
+  line, and a stray comma as `","`. A mistake in the expression quotes the rest of the expression.
 - Words may be in either case, and a unit may be singular or plural whatever its count.
 - A measure back in time isn't always the opposite of the one forward. Friday to Saturday is 0
   working days, but Saturday to Friday is -1, because Saturday - 1 working day is Friday.

@@ -32,6 +32,8 @@ pub data Mistake { message: Text }
 const letters = ascii_set_where(c => c is 'a'..='z')
 const number_characters = ascii_set("0123456789,")
 const date_characters = ascii_set("0123456789-")
+const separators = ascii_set_where(c => c == ',' or c.is_space())
+const date_form = "a date, written as YYYY-MM-DD"
 
 pub fn parse(text: Str) -> Question {
   lowered = text.lower_ascii()
@@ -85,10 +87,20 @@ pub fn parse_dates(text: Str) -> List<Date> {
   unmarked = text.replace("\u{feff}", " ")
   var input = scan.new(unmarked), dates = List<Date>()
   loop {
-    dates.push(read_date(edit input))
+    dates.push(read_entry(edit input))
     _ = input.eat_token(",")
     if input.skip_to_token() is none { return dates }
   }
+}
+
+// Reads one date of a list. It's scanned apart from the rest, so a mistake quotes only this entry.
+fn read_entry(edit list: Scanner) -> Date {
+  text = if list.skip_to_token() == ',' { "," } else { list.eat_until_one_of(separators) }
+  var entry = scan.new(text)
+  before = entry
+  date = read_date(edit entry)
+  if not entry.is_at_end() { fail expected(before, date_form) }
+  date
 }
 
 // Says what should have come next, and quotes the rest of the input to show where.
@@ -182,7 +194,7 @@ fn read_chain(edit input: Scanner) -> Chain {
 fn read_date(edit input: Scanner) -> Date {
   before = input
   word = input.eat_word(date_characters)
-  if word.size != 10 { fail expected(before, "a date, written as YYYY-MM-DD") }
+  if word.size != 10 { fail expected(before, date_form) }
   Date.parse(word) else fail no_such_date(word)
 }
 
