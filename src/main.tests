@@ -55,6 +55,33 @@ test "a step before the calendar is named" with scenarios {
   expect_refusal("0000-01-31 - 1 month", message)
 }
 
+test "a measure names the date whose step left the calendar" with scenarios {
+  (arguments, named) = each(
+    (
+      "days from 2027-01-01 + 1 day to 9999-12-31 + 1 day",
+      `step 1 (+ 1 day) of the "to" date goes past 9999-12-31`,
+    ),
+    (
+      "days from 9999-12-31 + 1 day to 2027-01-01 + 1 day",
+      `step 1 (+ 1 day) of the "from" date goes past 9999-12-31`,
+    ),
+    (
+      "days from 9999-12-30 + 1 day + 1 day to 0000-01-01 - 1 day",
+      `step 2 (+ 1 day) of the "from" date goes past 9999-12-31`,
+    ),
+    (
+      "days from 0000-01-15 end of month - 1 month to ? in 2027 = 5",
+      `step 2 (- 1 month) of the "from" date goes past 0000-01-01`,
+    ),
+    (
+      "days from ? in 9999-12 + 1 month to 0000-01-01 - 1 day = 5",
+      `step 1 (- 1 day) of the "to" date goes past 0000-01-01`,
+    ),
+  )
+
+  expect_refusal("'{arguments}'", "{named}, where the calendar stops")
+}
+
 test "working days skip the weekend" with scenarios {
   expect_output(
     "'2027-01-08 + 1 working day'",
