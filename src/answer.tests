@@ -158,9 +158,9 @@ fn Office.follow(self, label: Str, start: Page, turns: [Turn]) -> Worked<Page> {
 
     if not page.is_on_calendar() {
       edge = if page.year < 0 { "0000-01-01" } else { "9999-12-31" }
-      fail Refusal {
-        message: "step {at + 1} ({written([turn])}) goes past {edge}, where the calendar stops",
-      }
+      whose = if label == "start" { "" } else { " of the \"{label}\" date" }
+      step = "step {at + 1} ({written([turn])}){whose}"
+      fail Refusal { message: "{step} goes past {edge}, where the calendar stops" }
     }
   }
 
