@@ -6,8 +6,6 @@
 - **Is January 31 to February 28 a month?** Here it is, because January 31 + 1 month is February 28.
 - **May both dates of a measure be unknown at once?** Here either may be, but not both, since the
   answer would be pairs of dates and not a list of starts.
-- **When a step of a measure leaves the calendar, should the message say which date it follows?**
-  Here it gives only the step and its number, so it's unclear if both dates have that same step.
 
 ## Rules that must always hold
 1. A backward answer leaves out no date in my range that gives my result, and says so if none does.
@@ -19,6 +17,8 @@
    I started, I get the same number back.
 7. A date that doesn't exist, or an expression that isn't understood, is refused and never guessed at.
 8. If I get an answer, every `--holidays` that I gave held at least one date.
+9. When a measure is refused for leaving the calendar, the date and the step that it names really do
+   leave it.
 
 ## Other rules
 - Adding 0 working days leaves a date where it is, even on a weekend or a holiday.
@@ -33,5 +33,7 @@
 - A start whose steps leave the years 0000 to 9999 has no result, even if later steps would come
   back. Going forward that's an error, and going backward it's a start that doesn't fit. If it's
   the known date of a backward measure, that's an error too.
+- A measure that leaves the calendar names the "from" or the "to" date, and numbers the step among
+  that date's own. If both leave, it names "from".
 - A number may group its thousands with commas, as answers do. Any other comma in it is refused.
 - A `-` step needs a space between it and a date, or its dash is read as part of the date.

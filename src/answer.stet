@@ -22,8 +22,12 @@ pub data Trail { start: Date, moves: List<Move>, end: Date }
 // Only a measure in months has a `check`.
 pub data Measurement { unit: Unit, from: Trail, to: Trail, count: Int, check: Trail? }
 
-// A step went past one end of the calendar, so there's no answer. `taken` steps came before it.
-pub data OffCalendar { step: Step, taken: Size, is_too_early: Bool }
+// Which date of a question this is: its only start, or one end of a measure.
+pub type Role = start | from | to
+
+// A step went past one end of the calendar, so there's no answer. `taken` steps of the same date
+// came before it.
+pub data OffCalendar { role: Role, step: Step, taken: Size, is_too_early: Bool }
 
 pub fn answer(question: Question, calendar: Calendar) -> Answer {
   claim never panics
@@ -31,6 +35,15 @@ pub fn answer(question: Question, calendar: Calendar) -> Answer {
   // Only a date that's given can cause a refusal. A start that leaves the calendar just doesn't
   // fit.
   claim fails == leaves_calendar(question, calendar)
+
+  // The date and the step that a refusal names do leave it. If both dates do, it names the first.
+  claim if fails OffCalendar(refusal) {
+    given_as(refusal.role, question) is some(chain)
+      and refusal.is_true_of(chain, calendar)
+      and if question is :measure(_, from, _) and end_of(from, calendar) is not :on(_) {
+        refusal.role is :from
+      }
+  }
 
   // A forward answer is what its one working comes to.
   claim if succeeds and result.conclusion is :forward(outcome) {
@@ -66,7 +79,7 @@ pub fn answer(question: Question, calendar: Calendar) -> Answer {
 
   match question {
     :forward(chain) => {
-      trail = follow(chain, calendar)
+      trail = follow(:start, chain, calendar)
       Answer { conclusion: :forward(:date(trail.end)), workings: [:trail(trail)] }
     }
     :measure(unit, from, to) => {
@@ -76,17 +89,17 @@ pub fn answer(question: Question, calendar: Calendar) -> Answer {
     }
     :find_start(unknown, due) => {
       starts = search.starts(unknown, :lands_on(due), calendar)
-      list_starts(starts, unknown, :date(due), chain => :trail(follow(chain, calendar)))
+      list_starts(starts, unknown, :date(due), chain => :trail(follow(:start, chain, calendar)))
     }
     :find_from(unit, unknown, to, count) => {
-      end = follow(to, calendar).end
+      end = follow(:to, to, calendar).end
       starts = search.starts(unknown, :measures_to(end, unit, count), calendar)
       list_starts(starts, unknown, :amount(count, unit), chain => {
         :measurement(measure_chains(unit, chain, to, calendar))
       })
     }
     :find_to(unit, from, unknown, count) => {
-      end = follow(from, calendar).end
+      end = follow(:from, from, calendar).end
       starts = search.starts(unknown, :measures_from(end, unit, count), calendar)
       list_starts(starts, unknown, :amount(count, unit), chain => {
         :measurement(measure_chains(unit, from, chain, calendar))
@@ -125,8 +138,8 @@ fn measure_chains(
     == (end_of(from_chain, calendar) is :on(_) and end_of(to_chain, calendar) is :on(_))
   claim if succeeds { result.measures(unit, from_chain, to_chain, calendar) }
 
-  from = follow(from_chain, calendar)
-  to = follow(to_chain, calendar)
+  from = follow(:from, from_chain, calendar)
+  to = follow(:to, to_chain, calendar)
   count = measure.between(from.end, to.end, unit, calendar)
   check = if unit is :months { some(account_for_months(from.end, count, to.end)) } else { none }
   Measurement { unit, from, to, count, check }
@@ -144,22 +157,18 @@ fn account_for_months(from: Date, months: Int, to: Date) -> Trail {
   Trail { start: from, moves, end: to }
 }
 
-fn follow(chain: Chain, calendar: Calendar) -> Trail {
+fn follow(role: Role, chain: Chain, calendar: Calendar) -> Trail {
   claim succeeds == (end_of(chain, calendar) is :on(_))
   claim if succeeds { result.follows(chain, calendar) }
-
-  // A refusal names the step that left the calendar, and the end that it went past.
-  claim if fails OffCalendar { step, taken, is_too_early } {
-    chain.steps.get(taken) == step
-      and steps.landing_after(chain.start, chain.steps[..taken], calendar) is :on(date)
-      and step.apply(date, calendar)
-        == if is_too_early { :before_calendar } else { :after_calendar }
+  claim if fails OffCalendar(refusal) {
+    refusal.role == role and refusal.is_true_of(chain, calendar)
   }
 
   walk = steps.walk(chain.start, chain.steps, calendar)
   :on(end) = walk.end else {
     taken = walk.moves.size
-    fail OffCalendar { step: chain.steps[taken], taken, is_too_early: walk.end is :before_calendar }
+    is_too_early = walk.end is :before_calendar
+    fail OffCalendar { role, step: chain.steps[taken], taken, is_too_early }
   }
 
   Trail { start: chain.start, moves: walk.moves, end }
@@ -236,6 +245,24 @@ spec fn leaves_calendar(question: Question, calendar: Calendar) -> Bool {
       end_of(from, calendar) is not :on(_) or end_of(to, calendar) is not :on(_)
     :find_start(..) => false
   }
+}
+
+// The date that has this role in the question, if there is one and it isn't the unknown.
+spec fn given_as(role: Role, question: Question) -> Chain? {
+  match (role, question) {
+    (:start, :forward(start)) => start
+    (:from, :measure(_, from, _) | :find_to(_, from, _, _)) => from
+    (:to, :measure(_, _, to) | :find_from(_, _, to, _)) => to
+    else => none
+  }
+}
+
+// Whether this names the step of `chain` that left the calendar, and the end that it went past.
+spec fn OffCalendar.is_true_of(self, chain: Chain, calendar: Calendar) -> Bool {
+  chain.steps.get(@taken) == @step
+    and steps.landing_after(chain.start, chain.steps[..@taken], calendar) is :on(date)
+    and @step.apply(date, calendar)
+      == if @is_too_early { :before_calendar } else { :after_calendar }
 }
 
 // What a backward question asks for, and the result that it gives.

@@ -26,7 +26,13 @@ pub fn answer_text(reply: Answer, calendar: Calendar) -> Text {
 pub fn refusal_text(refusal: OffCalendar) -> Text {
   edge = if refusal.is_too_early { days.first_date } else { days.last_date }
   step = step_text(refusal.step)
-  "step {refusal.taken + 1} ({step}) goes past {edge}, where the calendar stops"
+  whose = match refusal.role {
+    :start => ""
+    :from => ` of the "from" date`
+    :to => ` of the "to" date`
+  }
+
+  "step {refusal.taken + 1} ({step}){whose} goes past {edge}, where the calendar stops"
 }
 
 fn conclusion_text(conclusion: Conclusion) -> Text {
