@@ -241,6 +241,29 @@ test "the second date of a measure can be unknown" with scenarios {
   )
 }
 
+test "the result of a measure in months may say whole months" with scenarios {
+  expect_output(
+    "'months from ? in 2027-01-31..2027-02-05 to 2027-04-30 = 3 whole months'",
+    """
+      from          Sun 2027-01-31
+      to            Fri 2027-04-30
+      measure       3 whole months
+      check         Sun 2027-01-31
+        + 3 months  Fri 2027-04-30  pulled back from day 31: April 2027 has only 30 days
+
+      Answer: 1 start from 2027-01-31 to 2027-02-05 gives 3 whole months
+        Sun 2027-01-31
+      """,
+  )
+}
+
+test "a step may not say whole months" with scenarios {
+  expect_refusal(
+    "'2027-01-31 + 3 whole months'",
+    `expected days, working days or months, at "whole months"`,
+  )
+}
+
 test "if the output can't be written, it exits with 3, whatever the answer was" with scenarios {
   arguments = each("2027-01-31 + 1 month", "'? in 2027 + 1 month = 2027-03-30'")
   scenarios.run(main, autostart: false, () => {
