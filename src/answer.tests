@@ -370,6 +370,22 @@ fn conclusion_of(text: Str, calendar: Calendar) -> Text {
   (reply.cut_text("Answer: ").1 else panic("every reply has an answer")).trim()
 }
 
+test "any measure's answer can follow = as it was printed" (unit: Unit, start: Date, far: Date) {
+  calendar = Calendar([])
+  asking = "{unit.noun}s from"
+
+  // Dates that are near each other give the counts 0, 1 and -1.
+  near = [-31, -1, 0, 1, 31].filter_map(distance => start.plus_days(distance))
+  for end in near + [far] {
+    printed = conclusion_of("{asking} {start} to {end}", calendar)
+    count = measure.between(start, end, unit, calendar)
+    for (dates, found) in [("? in {start} to {end}", start), ("{start} to ? in {end}", end)] {
+      reply = answer(question.parse("{asking} {dates} = {printed}"), calendar)
+      expect reply.conclusion == :backward([found], found, found, :amount(count, unit))
+    }
+  }
+}
+
 // Expects `count` units to lead from one date to another, however that's asked.
 fn expect_span(from: Page, count: Int, kind: Kind, to: Page, calendar: Calendar) {
   unit = kind.name.replace("_", " ")
