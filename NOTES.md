@@ -19,6 +19,7 @@
 8. If I get an answer, every `--holidays` that I gave held at least one date.
 9. When a measure is refused for leaving the calendar, the date and the step that it names really do
    leave it.
+10. I can put any measure's answer after `=` just as it was printed, and it means the same amount.
 
 ## Other rules
 - Adding 0 working days leaves a date where it is, even on a weekend or a holiday.

@@ -52,7 +52,9 @@ A range is `FIRST..LAST`, and includes both. Each end may be a year, a month or 
 will do: `2027`, `2027-03`, `2026..2027-03-15`.
 
 A measure in working days counts B and not A. One in months gives the whole months that can be added
-to A without passing B, and the working shows the days left over.
+to A without passing B, and the working shows the days left over. Any measure's answer can follow `=`
+just as it was printed, as in `= 3 whole months` or `= -1,000 days`. The word `whole` is only accepted
+in the result of a measure in months.
 
 `--holidays` takes dates separated by commas, spaces or lines, so for a file of them write
 `--holidays "$(cat holidays.txt)"`. One that has no dates is refused, which catches a mistyped name

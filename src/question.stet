@@ -8,7 +8,7 @@
 //     chain    = DATE step*
 //     unknown  = "?" "in" period (".." period)? step*
 //     period   = YEAR | MONTH | DATE
-//     amount   = "-"? NUMBER unit?
+//     amount   = "-"? NUMBER (unit | "whole months")?
 //     step     = ("+" | "-") NUMBER unit | "end of month"
 //     unit     = "days" | "working days" | "months"
 import scan { Scanner }
@@ -132,12 +132,14 @@ fn read_measure(edit input: Scanner, unit: Unit) -> Question {
   }
 }
 
-// Reads the result of a measure, which may repeat its unit, as in = -3 or = -3 days.
+// Reads the result of a measure, which may repeat its unit, as in = -3 or = -3 days. Months may
+// be called whole months, as they are in answers.
 fn read_amount(edit input: Scanner, unit: Unit) -> Int {
   read_equals(edit input)
   is_negative = input.eat_token("-")
   count = read_number(edit input)
-  if eat_unit(edit input) is some(other) and other != unit {
+  is_whole_months = unit is :months and eat_noun(edit input, "whole month")
+  if not is_whole_months and eat_unit(edit input) is some(other) and other != unit {
     fail Mistake { message: "the measure is in {unit.noun}s, but its result is in {other.noun}s" }
   }
 
@@ -235,13 +237,17 @@ fn read_unit(edit input: Scanner) -> Unit {
   eat_unit(edit input) else fail expected(input, "days, working days or months")
 }
 
-// A unit may be singular or plural, whatever its count.
 fn eat_unit(edit input: Scanner) -> Unit? {
   for unit in Unit.all {
-    if eat_phrase(edit input, unit.noun) or eat_phrase(edit input, "{unit.noun}s") { return unit }
+    if eat_noun(edit input, unit.noun) { return unit }
   }
 
   none
+}
+
+// A noun may be singular or plural, whatever its count.
+fn eat_noun(edit input: Scanner, noun: Str) -> Bool {
+  eat_phrase(edit input, noun) or eat_phrase(edit input, "{noun}s")
 }
 
 // Consumes all the words of `phrase`, or none of them.

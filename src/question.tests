@@ -177,6 +177,29 @@ test "a measure has at most one unknown, and a result in its own unit" {
     == "the measure is in days, but its result is in working days"
 }
 
+test "whole months mean months in the result of a measure in months" {
+  asking = each("months from ? in 2027 to 2027-01-01", "months from 2027-01-01 to ? in 2027")
+  noun = each("whole months", "whole month", "WHOLE  Months")
+  expect parse("{asking} = -1,200 {noun}") == parse("{asking} = -1,200 months")
+}
+
+test "the word whole is refused anywhere else" {
+  text = each(
+    "whole months from 2027-01-01 to 2027-06-01",
+    "months from ? in 2027 + 3 whole months to 2027-06-01 = 3",
+    "days from ? in 2027 to 2027-06-01 = 3 whole days",
+    "days from ? in 2027 to 2027-06-01 = 3 whole months",
+    "working days from 2027-06-01 to ? in 2027 = 3 whole months",
+    "working days from 2027-06-01 to ? in 2027 = 3 whole working days",
+    "months from ? in 2027 to 2027-06-01 = 3 whole",
+    "months from ? in 2027 to 2027-06-01 = 3 whole days",
+    "months from ? in 2027 to 2027-06-01 = 3 whole whole months",
+    "months from ? in 2027 to 2027-06-01 = 3 whole months months",
+  )
+
+  expect mistake_in(text).starts_with("expected")
+}
+
 test "commas in a number have to group thousands" {
   expect parse("2027-01-01 + 1,000 days") == parse("2027-01-01 + 1000 days")
   expect mistake_in("2027-01-01 + 1,5 days") == `expected a whole number, at "1,5 days"`
@@ -252,7 +275,7 @@ test "a word that's missing, extra or wrong is never guessed at" {
     .words()
     .list()
 
-  others = "+ - = ? .. , # // 7 2027-05-05 in from to end of working days months weeks"
+  others = "+ - = ? .. , # // 7 2027-05-05 in from to end of working days whole months weeks"
   for at in 0..=words.size {
     before = words[..at]
     after = words[min(at + 1, words.size)..]
