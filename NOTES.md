@@ -1,11 +1,7 @@
 # Notes
 
 ## Open questions about the spec
-- **Which days are working days?** The spec doesn't say. Here they are Monday to Friday, less any
-  holidays that the user names. No country's holidays are built in.
-- **Is January 31 to February 28 a month?** Here it is, because January 31 + 1 month is February 28.
-- **May both dates of a measure be unknown at once?** Here either may be, but not both, since the
-  answer would be pairs of dates and not a list of starts.
+None.
 
 ## Rules that must always hold
 1. A backward answer leaves out no date in my range that gives my result, and says so if none does.
@@ -22,6 +18,10 @@
 10. I can put any measure's answer after `=` just as it was printed, and it means the same amount.
 
 ## Other rules
+- Working days are Monday to Friday, less the holidays given. No country's holidays are built in.
+- January 31 to February 28, 2027 is one month, because January 31 + 1 month is February 28.
+- Only one date of a measure may be unknown.
+- A step of `- 0 days` is shown as `+ 0 days`, and likewise in the other units.
 - Adding 0 working days leaves a date where it is, even on a weekend or a holiday.
 - A holiday on a weekend isn't moved to a weekday, and the working doesn't name it.
 - Among the holidays, a byte-order mark counts as a space, since spreadsheets begin files with one.
