@@ -22,6 +22,12 @@ expect_answer '30 starts from 0000-01-01 to 9999-12-31 give Wed 2027-06-30'
 expect_answer '1 start from 0000-01-01 to 9999-12-31 gives 2,912,072 days'
 grep -qxF '  Wed 2027-01-06' out
 
+# A mistake at the top of the longest list quotes none of the rest.
+code=0
+"$PROGRAM" --holidays "26/03/2027,$holidays" 2027-01-06 > out 2>&1 || code=$?
+wanted='2 datecalc: --holidays: expected a date, written as YYYY-MM-DD, at "26/03/2027"'
+[ "$code $(cat out)" = "$wanted" ] || { echo "expected '$wanted', but got: $code $(cat out)"; exit 1; }
+
 "$PROGRAM" 'working days from 0000-01-01 to ? in 0000..9999 = 2608875' > out
 expect_answer '1 start from 0000-01-01 to 9999-12-31 gives 2,608,875 working days'
 

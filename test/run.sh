@@ -44,3 +44,7 @@ expect_text err 'the output was lost'
 printf '\357\273\2772027-03-26\r\n2027-03-29\r\n' > holidays.txt
 expect_exit 0 "$PROGRAM" --holidays "$(cat holidays.txt)" '2027-03-25 + 1 working day'
 expect_text out 'Answer: Tue 2027-03-30'
+
+# If the file's name is mistyped, the shell passes an empty value.
+expect_exit 2 "$PROGRAM" --holidays "$(cat holydays.txt 2> /dev/null)" '2027-03-24 + 3 working days'
+expect_text err 'no dates were given'
