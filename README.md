@@ -65,8 +65,10 @@ The exit code is 0 for an answer, 1 if no start fits, 2 for a mistake or a step 
 calendar, and 3 if the output couldn't be written.
 
 ## What's proved, and what's tested
-The proofs begin once the expression and the holidays have been read. These hold for every kind of
+The proofs don't cover how text is read as a date or an expression. These hold for every kind of
 question, and for every date, range, list of steps and list of holidays:
+- There's no answer unless at least one date was read from each `--holidays`, and no date that was
+  read from one counts as a working day.
 - A backward answer lists every date in the range that gives the result, and no other. It lists each
   once, earliest first, with its own working. It says "no start" exactly when none fits.
 - Steps apply in written order, and each does what the table above says. The working has a row for
@@ -80,7 +82,9 @@ question, and for every date, range, list of steps and list of holidays:
 - Measuring from a date to where one step of days, working days or months landed gives that step's
   count. A measure in months is the most that fit between the two dates.
 - A question that was understood is refused exactly when the steps from a date that it gives leave
-  the calendar. Working out an answer never panics.
+  the calendar. The date and the step that are found for the refusal do leave it, at the end that's
+  found, and if both dates of a measure leave, it's the first. Putting that into words is only tested.
+- Working out an answer never panics.
 - The command writes the answer to the question that it read, and exits with 0, 1 or 3 as above. If
   it refuses the expression or the holidays, it writes no answer and exits with 2.
 - It exits with 3 exactly when its output couldn't be written, whether that's an answer or the help.
@@ -88,7 +92,9 @@ question, and for every date, range, list of steps and list of holidays:
 These are only tested:
 - **Reading** the command line, the expression and the holidays, and so the rule that a mistake is
   refused. Generated questions and files of holidays have to read back as they were written. Tests
-  also drop, add and replace each word of five expressions, and try dates that don't exist.
+  also drop, add and replace each word of five expressions, and try dates that don't exist. A bad
+  entry in a generated list of holidays has to be quoted whole and alone, and the printed answer to a
+  generated measure has to mean the same after `=`.
 - **The rest of the wording**: how a step, a count, a weekday and a list of holidays are written, what
   follows "pulled back", the count, range and result in a backward answer's "Answer:" line, the
   messages for mistakes, and laying the rows out as a table. The proofs about what's printed assume
