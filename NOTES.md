@@ -9,20 +9,30 @@ None.
 3. Steps apply in the order that I wrote them, and each is shown.
 4. Whenever a short month pulls a day back, the working says so, going forward or backward.
 5. Counting working days never counts, or lands on, a weekend or a holiday, and skips no other day.
-6. Measuring agrees with adding: if I add some days, working days or months, and measure from where
-   I started, I get the same number back.
+6. Measuring agrees with adding: if I add some days, working days, months or years, and measure from
+   where I started, I get the same number back.
 7. A date that doesn't exist, or an expression that isn't understood, is refused and never guessed at.
 8. If I get an answer, every `--holidays` that I gave held at least one date.
 9. When a measure is refused for leaving the calendar, the date and the step that it names really do
    leave it.
 10. I can put any measure's answer after `=` just as it was printed, and it means the same amount.
+11. An `or … working day` step always ends on a working day, never moves one, and never passes one.
+12. An `end of` step gives the earliest end of that period on or after the date.
+13. A fiscal step only ever uses the month that I gave. If I gave none, there's no answer, wherever
+    the step stands.
 
 ## Other rules
 - Working days are Monday to Friday, less the holidays given. No country's holidays are built in.
 - January 31 to February 28, 2027 is one month, because January 31 + 1 month is February 28.
+  Likewise February 29, 2028 to February 28, 2029 is one year.
 - Only one date of a measure may be unknown.
 - A step of `- 0 days` is shown as `+ 0 days`, and likewise in the other units.
 - Adding 0 working days leaves a date where it is, even on a weekend or a holiday.
+- The row of an `or … working day` step that moved says how many calendar days, later or earlier.
+  It then names the weekday holidays passed, including the date that it moved from, earliest first.
+- An `end of` step has no remark, and ignores weekends and holidays.
+- `--fiscal-year-end` is one or two digits, so `06` is June, but `006`, `+6` and `June` are refused.
+  A bad value is refused even if no step uses it, and so is a second one, even if it's the same.
 - A holiday on a weekend isn't moved to a weekday, and the working doesn't name it.
 - Among the holidays, a byte-order mark counts as a space, since spreadsheets begin files with one.
 - Each `--holidays` is a list of its own. It may end with a comma, but not begin with one.
