@@ -19,7 +19,7 @@ pub type Working = trail(Trail) | measurement(Measurement)
 // A start, and each step that was taken from it.
 pub data Trail { start: Date, moves: List<Move>, end: Date }
 
-// Only a measure in months has a `check`.
+// Only a measure in months or years has a `check`.
 pub data Measurement { unit: Unit, from: Trail, to: Trail, count: Int, check: Trail? }
 
 // Which date of a question this is: its only start, or one end of a measure.
@@ -141,15 +141,21 @@ fn measure_chains(
   from = follow(:from, from_chain, calendar)
   to = follow(:to, to_chain, calendar)
   count = measure.between(from.end, to.end, unit, calendar)
-  check = if unit is :months { some(account_for_months(from.end, count, to.end)) } else { none }
+  check = if unit.varies {
+    some(account_for(from.end, count, unit, to.end, calendar))
+  } else {
+    none
+  }
+
   Measurement { unit, from, to, count, check }
 }
 
-// Shows how the whole months, and any days left over, lead from one date to the other. A short
-// month can decide a measure too, and this is where it's seen.
-fn account_for_months(from: Date, months: Int, to: Date) -> Trail {
-  reached = from.plus_months(months) else panic("whole months end between the two dates")
-  var moves: List<Move> = [Move { step: :add(months, :months), from, to: reached }]
+// Shows how the whole months or years, and any days left over, lead from one date to the other. A
+// short month can decide a measure too, and this is where it's seen.
+fn account_for(from: Date, count: Int, unit: Unit, to: Date, calendar: Calendar) -> Trail {
+  step = Step.add(count, unit)
+  :on(reached) = step.apply(from, calendar) else panic("whole units end between the two dates")
+  var moves: List<Move> = [Move { step, from, to: reached }]
   if reached != to {
     moves.push(Move { step: :add(time.days_between(reached, to), :days), from: reached, to })
   }
@@ -186,10 +192,11 @@ spec fn Trail.follows(self, chain: Chain, calendar: Calendar) -> Bool {
     }
 }
 
-// Whether this goes from one date to the other by that many months, and then by any days left over.
-spec fn Trail.accounts_for(self, from: Date, months: Int, to: Date) -> Bool {
-  reached = from.plus_months(months) else return false
-  whole = Move { step: :add(months, :months), from, to: reached }
+// Whether this goes from one date to the other by that many months or years, and then by any days
+// left over.
+spec fn Trail.accounts_for(self, from: Date, count: Int, unit: Unit, to: Date) -> Bool {
+  reached = from.plus_months(if unit is :years { 12 * count } else { count }) else return false
+  whole = Move { step: :add(count, unit), from, to: reached }
   rest = Move { step: :add(time.epoch_day(to) - time.epoch_day(reached), :days), from: reached, to }
   @start == from
     and @end == to
@@ -198,8 +205,8 @@ spec fn Trail.accounts_for(self, from: Date, months: Int, to: Date) -> Bool {
 
 spec fn Measurement.measures(self, unit: Unit, from: Chain, to: Chain, calendar: Calendar) -> Bool {
   is_checked = match @check {
-    some(check) => unit is :months and check.accounts_for(@from.end, @count, @to.end)
-    none => unit is not :months
+    some(check) => unit is :months | :years and check.accounts_for(@from.end, @count, unit, @to.end)
+    none => unit is :days | :working_days
   }
 
   @unit == unit

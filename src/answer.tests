@@ -1,5 +1,6 @@
 // Compares whole answers, from the text of a question, with a slow model. The model turns a
-// calendar's pages one day at a time, and tries every start. It shares no arithmetic with the code.
+// calendar's pages a day or a month at a time, and tries every start. It shares no arithmetic with
+// the code.
 import ./question
 import ./wording
 
@@ -11,7 +12,7 @@ type Year = Int where 0 <= it <= 9998
 type Month = Int where 1 <= it <= 12
 type Count = Int where -14 <= it <= 14
 type Nudge = Int where -1 <= it <= 1
-type Kind = days | working_days | months
+type Kind = days | working_days | months | years
 type Turn = add(Count, Kind) | end_of_month
 type Turns = List<Turn> where it.size <= 4
 
@@ -71,12 +72,20 @@ fn Page.moved(self, count: Int) -> Page {
   page
 }
 
+// From the first of one month to the first of the next, or of the one before.
+fn Page.turned(self, direction: Int) -> Page {
+  if direction > 0 {
+    length = @month_length()
+    Page { ..self, day: length, weekday: (@weekday + length - 1) % 7 }.moved(1)
+  } else {
+    last = @moved(-1)
+    Page { ..last, day: 1, weekday: (last.weekday + 35 - (last.day - 1)) % 7 }
+  }
+}
+
 fn Page.plus_months(self, count: Int) -> Page {
   var page = @moved(1 - @day)
-  for _ in 0..count.abs() {
-    page = page.moved(if count > 0 { page.month_length() } else { -page.moved(-1).day })
-  }
-
+  for _ in 0..count.abs() { page = page.turned(count.sign()) }
   page.moved(min(@day, page.month_length()) - 1)
 }
 
@@ -95,7 +104,12 @@ fn Kind.counted(self, count: Int) -> Text {
 }
 
 fn Kind.amount(self, count: Int) -> Text {
-  (if count < 0 { "-" } else { "" }) + @counted(count).replace("month", "whole month")
+  whole = @counted(count).replace("month", "whole month").replace("year", "whole year")
+  (if count < 0 { "-" } else { "" }) + whole
+}
+
+fn Kind.in_months(self, count: Int) -> Int {
+  if self is :years { 12 * count } else { count }
 }
 
 fn turn_text(count: Int, kind: Kind) -> Text {
@@ -133,8 +147,8 @@ fn Office.add(self, from: Page, count: Int, kind: Kind) -> Worked<Page> {
       (page, _, skips) = @pace(from, count.sign(), (_, counted) => counted == count)
       (page, skips)
     }
-    :months => {
-      page = from.plus_months(count)
+    :months | :years => {
+      page = from.plus_months(kind.in_months(count))
       month = "{time.month_names[page.month - 1]} {page.year.zero_pad(4)}"
       pulled = " pulled back from day {from.day}: {month} has only {page.month_length()} days"
       (page, if from.day > page.month_length() { pulled } else { "" })
@@ -179,12 +193,14 @@ fn Office.measure(self, kind: Kind, first: Worked<Page>, second: Worked<Page>) -
       count = counted
       remark = skips
     }
-    :months => {
-      while (to.order() - from.plus_months(count + direction).order()) * direction >= 0 {
+    :months | :years => {
+      loop {
+        further = from.plus_months(kind.in_months(count + direction))
+        if (to.order() - further.order()) * direction < 0 { break }
         count += direction
       }
 
-      whole = @add(from, count, :months)
+      whole = @add(from, count, kind)
       check.push("check {from.named()}")
       check.extend(whole.lines)
       if whole.value != to {
@@ -364,6 +380,23 @@ test "every short step at either end of the calendar matches the model" {
   }
 }
 
+test "years from the days around a leap day match the model" {
+  origin = first_of(each(2028, 2096), 2)
+  count = each(-4..=4)
+  for from in 26..=29 {
+    for to in 26..=29 {
+      Case {
+        kind: :years,
+        from: (from, []),
+        to: (to, [:add(count, :years)]),
+        holidays: [],
+        range: (25, 31),
+        nudge: 0,
+      }.compare(origin)
+    }
+  }
+}
+
 // What follows "Answer: " in the reply to `text`.
 fn conclusion_of(text: Str, calendar: Calendar) -> Text {
   reply = wording.answer_text(answer(question.parse(text), calendar), calendar)
@@ -375,7 +408,7 @@ test "any measure's answer can follow = as it was printed" (unit: Unit, start: D
   asking = "{unit.noun}s from"
 
   // Dates that are near each other give the counts 0, 1 and -1.
-  near = [-31, -1, 0, 1, 31].filter_map(distance => start.plus_days(distance))
+  near = [-366, -31, -1, 0, 1, 31, 366].filter_map(distance => start.plus_days(distance))
   for end in near + [far] {
     printed = conclusion_of("{asking} {start} to {end}", calendar)
     count = measure.between(start, end, unit, calendar)
@@ -403,10 +436,11 @@ test "counts of every length match a walk through the whole calendar" {
   // century, and at the end of its last. Every March 1 is a holiday.
   origin = first_page.moved(27)
   var page = origin, day_count = 0, working_count = 0, month_count = 0
-  var holidays = "", stops = List<(Page, Int, Kind)>()
+  var holidays = "", stops = List<(Page, Int, Kind)>(), year_stops = List<Page>()
   while page.is_on_calendar() {
     if (page.year % 100, page.month, page.day) is (0, 2 | 3, 28) | (99, 12, 28) {
       stops.extend([(page, day_count, :days), (page, month_count, :months)])
+      if page.month == 2 { year_stops.push(page) }
       if page.weekday < 5 { stops.push((page, working_count, :working_days)) }
     }
 
@@ -424,5 +458,10 @@ test "counts of every length match a walk through the whole calendar" {
   for (stop, count, kind) in stops {
     expect_span(origin, count, kind, stop, calendar)
     expect_span(stop, -count, kind, origin, calendar)
+  }
+
+  for stop in year_stops {
+    expect_span(year_stops[0], stop.year, :years, stop, calendar)
+    expect_span(stop, -stop.year, :years, year_stops[0], calendar)
   }
 }

@@ -260,8 +260,59 @@ test "the result of a measure in months may say whole months" with scenarios {
 test "a step may not say whole months" with scenarios {
   expect_refusal(
     "'2027-01-31 + 3 whole months'",
-    `expected days, working days or months, at "whole months"`,
+    `expected days, working days, months or years, at "whole months"`,
   )
+}
+
+test "a measure in years is checked like one in months" with scenarios {
+  expect_output(
+    "'years from 2028-02-29 to 2035-03-02'",
+    """
+      from         Tue 2028-02-29
+      to           Fri 2035-03-02
+      measure      7 whole years
+      check        Tue 2028-02-29
+        + 7 years  Wed 2035-02-28  pulled back from day 29: February 2035 has only 28 days
+        + 2 days   Fri 2035-03-02
+
+      Answer: 7 whole years
+      """,
+  )
+}
+
+test "a measure in years can be solved backward" with scenarios {
+  expect_output(
+    "'years from ? in 2028-02-28..2028-03-01 to 2029-02-28 = 1 whole year'",
+    """
+      from        Mon 2028-02-28
+      to          Wed 2029-02-28
+      measure     1 whole year
+      check       Mon 2028-02-28
+        + 1 year  Wed 2029-02-28
+
+      from        Tue 2028-02-29
+      to          Wed 2029-02-28
+      measure     1 whole year
+      check       Tue 2028-02-29
+        + 1 year  Wed 2029-02-28  pulled back from day 29: February 2029 has only 28 days
+
+      Answer: 2 starts from 2028-02-28 to 2028-03-01 give 1 whole year
+        Mon 2028-02-28
+        Tue 2028-02-29
+      """,
+  )
+}
+
+test "the largest count of years is refused from a date, and fits no start" with scenarios {
+  (sign, edge) = each(("+", "9999-12-31"), ("-", "0000-01-01"))
+  step = "{sign} 9,223,372,036,854,775,807 years"
+  expect_refusal(
+    "'2027-01-01 {step}'",
+    "step 1 ({step}) goes past {edge}, where the calendar stops",
+  )
+
+  stdout = "Answer: no start from 0000-01-01 to 9999-12-31 gives Fri 2027-01-01\n"
+  expect_run("'? in 0000..9999 {step} = 2027-01-01'", CommandResult { exit_code: 1, stdout })
 }
 
 test "if the output can't be written, it exits with 3, whatever the answer was" with scenarios {

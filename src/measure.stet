@@ -20,6 +20,7 @@ pub fn between(from: Date, to: Date, unit: Unit, calendar: Calendar) -> Int {
     :days => to.day_number() - from.day_number()
     :working_days => calendar.working_days_between(from, to)
     :months => months_between(from, to)
+    :years => months_between(from, to) / 12  // This rounds toward 0, so it never passes `to`.
   }
 }
 
@@ -47,6 +48,14 @@ pub proof fn whole_months_fit(from: Date, to: Date, calendar: Calendar) {
     and (from <= reached <= to or to <= reached <= from)
   claim if from <= to and from.plus_months(months + 1) is some(further) { further > to }
   claim if to <= from and from.plus_months(months - 1) is some(further) { further < to }
+}
+
+pub proof fn whole_years_fit(from: Date, to: Date, calendar: Calendar) {
+  spec years = between(from, to, :years, calendar)
+  claim from.plus_months(12 * years) is some(reached)
+    and (from <= reached <= to or to <= reached <= from)
+  claim if from <= to and from.plus_months(12 * (years + 1)) is some(further) { further > to }
+  claim if to <= from and from.plus_months(12 * (years - 1)) is some(further) { further < to }
 }
 
 // Moving the second date later never shrinks a measure, and moving the first later never grows it.

@@ -28,3 +28,12 @@ test "a month is whole once adding it doesn't pass the second date" {
   expect measured("2027-03-31", "2027-02-28", :months) == -1
   expect measured("2027-02-28", "2027-01-31", :months) == 0
 }
+
+test "a year is whole once adding it doesn't pass the second date" {
+  expect measured("2028-02-29", "2029-02-27", :years) == 0
+  expect measured("2028-02-29", "2029-02-28", :years) == 1
+  expect measured("2028-02-29", "2032-02-28", :years) == 3
+  expect measured("2028-02-29", "2027-03-01", :years) == 0
+  expect measured("2028-02-29", "2027-02-28", :years) == -1
+  expect measured("2029-02-28", "2028-02-29", :years) == 0
+}

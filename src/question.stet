@@ -8,9 +8,9 @@
 //     chain    = DATE step*
 //     unknown  = "?" "in" period (".." period)? step*
 //     period   = YEAR | MONTH | DATE
-//     amount   = "-"? NUMBER (unit | "whole months")?
+//     amount   = "-"? NUMBER (unit | "whole months" | "whole years")?
 //     step     = ("+" | "-") NUMBER unit | "end of month"
-//     unit     = "days" | "working days" | "months"
+//     unit     = "days" | "working days" | "months" | "years"
 import scan { Scanner }
 import time { Date }
 import ./search { Unknown }
@@ -132,14 +132,14 @@ fn read_measure(edit input: Scanner, unit: Unit) -> Question {
   }
 }
 
-// Reads the result of a measure, which may repeat its unit, as in = -3 or = -3 days. Months may
-// be called whole months, as they are in answers.
+// Reads the result of a measure, which may repeat its unit, as in = -3 or = -3 days. Months and
+// years may be called whole, as they are in answers.
 fn read_amount(edit input: Scanner, unit: Unit) -> Int {
   read_equals(edit input)
   is_negative = input.eat_token("-")
   count = read_number(edit input)
-  is_whole_months = unit is :months and eat_noun(edit input, "whole month")
-  if not is_whole_months and eat_unit(edit input) is some(other) and other != unit {
+  is_whole = unit.varies and eat_noun(edit input, "whole {unit.noun}")
+  if not is_whole and eat_unit(edit input) is some(other) and other != unit {
     fail Mistake { message: "the measure is in {unit.noun}s, but its result is in {other.noun}s" }
   }
 
@@ -234,7 +234,7 @@ fn read_number(edit input: Scanner) -> Int {
 }
 
 fn read_unit(edit input: Scanner) -> Unit {
-  eat_unit(edit input) else fail expected(input, "days, working days or months")
+  eat_unit(edit input) else fail expected(input, "days, working days, months or years")
 }
 
 fn eat_unit(edit input: Scanner) -> Unit? {

@@ -25,8 +25,8 @@ test "a step that isn't understood is refused" {
   expect mistake_in("2027-01-01 + days") == `expected a whole number, at "days"`
   expect mistake_in("2027-01-01 + -1 day") == `expected a whole number, at "-1 day"`
   expect mistake_in("2027-01-01 + 1.5 days")
-    == `expected days, working days or months, at ".5 days"`
-  expect mistake_in("2027-01-01 + 1") == "expected days, working days or months, at the end"
+    == `expected days, working days, months or years, at ".5 days"`
+  expect mistake_in("2027-01-01 + 1") == "expected days, working days, months or years, at the end"
   expect mistake_in("2027-01-01 end of year")
     == `expected a step, such as + 3 days or end of month, at "end of year"`
   expect mistake_in("2027-01-01 + 9223372036854775808 days")
@@ -183,6 +183,16 @@ test "whole months mean months in the result of a measure in months" {
   expect parse("{asking} = -1,200 {noun}") == parse("{asking} = -1,200 months")
 }
 
+test "the result of a measure in years may say years or whole years, and no other unit" {
+  asking = each("years from ? in 2027 to 2034-01-01", "years from 2020-01-01 to ? in 2027")
+  expect parse("{asking} = 7") is :find_from(:years, _, _, 7) | :find_to(:years, _, _, 7)
+  expect parse("{asking} = 7 {each("years", "whole years", "Whole Year")}") == parse("{asking} = 7")
+  expect mistake_in("{asking} = 84 months")
+    == "the measure is in years, but its result is in months"
+  expect mistake_in("months from ? in 2027 to 2034-01-01 = 7 years")
+    == "the measure is in months, but its result is in years"
+}
+
 test "the word whole is refused anywhere else" {
   text = each(
     "whole months from 2027-01-01 to 2027-06-01",
@@ -195,6 +205,11 @@ test "the word whole is refused anywhere else" {
     "months from ? in 2027 to 2027-06-01 = 3 whole days",
     "months from ? in 2027 to 2027-06-01 = 3 whole whole months",
     "months from ? in 2027 to 2027-06-01 = 3 whole months months",
+    "2027-01-01 + 7 whole years",
+    "whole years from 2027-01-01 to 2034-01-01",
+    "days from ? in 2027 to 2034-01-01 = 7 whole years",
+    "months from ? in 2027 to 2034-01-01 = 7 whole years",
+    "years from ? in 2027 to 2034-01-01 = 84 whole months",
   )
 
   expect mistake_in(text).starts_with("expected")
@@ -271,11 +286,12 @@ test "a word that's missing, extra or wrong is never guessed at" {
     "? in 2027-01-01 .. 2027-06-30 + 2 months = 2027-04-30",
     "months from ? in 2027-01-01 .. 2027-06-30 - 3 days to 2028-03-01 = - 10",
     "days from 2027-03-01 to ? in 2027-01-01 .. 2027-06-30 end of month = 30",
+    "years from ? in 2027-01-01 .. 2027-06-30 + 7 years to 2040-03-01 = 5",
   )
     .words()
     .list()
 
-  others = "+ - = ? .. , # // 7 2027-05-05 in from to end of working days whole months weeks"
+  others = "+ - = ? .. , # // 7 2027-05-05 in from to end of working days whole months years weeks"
   for at in 0..=words.size {
     before = words[..at]
     after = words[min(at + 1, words.size)..]

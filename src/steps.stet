@@ -3,10 +3,12 @@ import time { Date }
 import ./days
 import ./workdays { Calendar }
 
-pub table Unit | noun: Str {
-  days         | "day"
-  working_days | "working day"
-  months       | "month"
+// Months and years vary in length, so a measure in them is a whole count and some days left over.
+pub table Unit | noun: Str     | varies: Bool {
+  days         | "day"         | false
+  working_days | "working day" | false
+  months       | "month"       | true
+  years        | "year"        | true
 }
 
 // A negative count goes back in time.
@@ -41,8 +43,8 @@ pub fn Step.apply(self, date: Date, calendar: Calendar) -> Landing {
     }
   }
 
-  claim if self is :add(count, :months) {
-    spec month = month_number(date) + count
+  claim if self is :add(count, unit) and unit is :months | :years {
+    spec month = month_number(date) + if unit is :years { 12 * count } else { count }
     match result {
       :before_calendar => month < 0
       :on(landed) => month_number(landed) == month
@@ -64,6 +66,7 @@ pub fn Step.apply(self, date: Date, calendar: Calendar) -> Landing {
         :days => date.plus_days(count)
         :working_days => calendar.plus_working_days(date, count)
         :months => date.plus_months(count)
+        :years => plus_years(date, count)
       }
 
       if landed is some(day) {
@@ -77,15 +80,20 @@ pub fn Step.apply(self, date: Date, calendar: Calendar) -> Landing {
   }
 }
 
+// A count of years whose months overflow is far off the calendar, so that gives none too.
+fn plus_years(date: Date, count: Int) -> Date? { date.plus_months(try count.checked_mul(12)) }
+
 // Whether a short month forced the day back, as in January 31 + 1 month.
 pub fn Move.is_pulled_back(self) -> Bool {
   claim every calendar: Calendar {
     if @step.apply(@from, calendar) == :on(@to) {
-      result == (@step is :add(_, :months) and @from.day > time.month_length(@to.year, @to.month))
+      result
+        == (@step is :add(_, :months | :years)
+          and @from.day > time.month_length(@to.year, @to.month))
     }
   }
 
-  @step is :add(_, :months) and @to.day != @from.day
+  @step is :add(_, unit) and unit.varies and @to.day != @from.day
 }
 
 // What "in written order" means: the last step is applied to the result of those before it.

@@ -16,6 +16,18 @@ test "a short month pulls the day back, and the next step doesn't restore it" {
   expect end_of("2028-03-31", [:add(-1, :months)]) == :on(date("2028-02-29"))
 }
 
+test "years are one jump, so only the year that it lands in can pull a leap day back" {
+  expect end_of("2028-02-29", [:add(4, :years)]) == :on(date("2032-02-29"))
+  expect end_of("2028-02-29", [:add(1, :years), :add(3, :years)]) == :on(date("2032-02-28"))
+  expect end_of("2104-02-29", [:add(-4, :years)]) == :on(date("2100-02-28"))
+}
+
+test "a count of years whose months would wrap around leaves the calendar" {
+  count = each(Int.max_value() / 12, Int.max_value() / 12 + 1, 1 << 62)
+  expect end_of("2027-01-01", [:add(count, :years)]) == :after_calendar
+  expect end_of("2027-01-01", [:add(-count, :years)]) == :before_calendar
+}
+
 test "the end of a month stays where it is" {
   expect end_of("2028-02-03", [:end_of_month, :end_of_month]) == :on(date("2028-02-29"))
 }

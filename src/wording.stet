@@ -170,7 +170,7 @@ fn outcome_text(outcome: Outcome) -> Text {
   match outcome {
     :date(date) => dated(date)
     :amount(count, unit) => {
-      noun = if unit is :months { "whole month" } else { unit.noun }
+      noun = if unit.varies { "whole {unit.noun}" } else { unit.noun }
       "{if count < 0 { "-" } else { "" }}{count.abs().with_noun(noun)}"
     }
   }
