@@ -13,7 +13,8 @@ type Month = Int where 1 <= it <= 12
 type Count = Int where -14 <= it <= 14
 type Nudge = Int where -1 <= it <= 1
 type Kind = days | working_days | months | years
-type Turn = add(Count, Kind) | end_of_month
+type Cutoff = month | quarter | year
+type Turn = add(Count, Kind) | end_of(Cutoff)
 type Turns = List<Turn> where it.size <= 4
 
 // The parts from which one question of each kind is made.
@@ -116,11 +117,14 @@ fn turn_text(count: Int, kind: Kind) -> Text {
   (if count < 0 { "- " } else { "+ " }) + kind.counted(count)
 }
 
-fn written(turns: [Turn]) -> Text {
-  turns
-    .map(turn => if turn is :add(count, kind) { turn_text(count, kind) } else { "end of month" })
-    .join(" ")
+fn Turn.label(self) -> Text {
+  match self {
+    :add(count, kind) => turn_text(count, kind)
+    :end_of(cutoff) => "end of {cutoff.name.replace("_", " ")}"
+  }
 }
+
+fn written(turns: [Turn]) -> Text { turns.map(turn => turn.label()).join(" ") }
 
 // Walks in one direction until `is_done`, which is told how many working days have been counted.
 fn Office.pace(
@@ -158,22 +162,35 @@ fn Office.add(self, from: Page, count: Int, kind: Kind) -> Worked<Page> {
   Worked { lines: ["{turn_text(count, kind)} {to.named()}{remark}"], value: to }
 }
 
+fn Office.cut_off(self, from: Page, cutoff: Cutoff) -> Worked<Page> {
+  last_months: List<Int> = match cutoff {
+    :month => List.filled_by(12, at => at + 1)
+    :quarter => [3, 6, 9, 12]
+    :year => [12]
+  }
+
+  var page = from
+  while not (page.day == page.month_length() and last_months.has(page.month)) {
+    page = page.moved(1)
+  }
+
+  Worked { lines: ["{Turn.end_of(cutoff).label()} {page.named()}"], value: page }
+}
+
 fn Office.follow(self, label: Str, start: Page, turns: [Turn]) -> Worked<Page> {
   var lines: List<Text> = ["{label} {start.named()}"], page = start
   for at, turn in turns {
-    if turn is :add(count, kind) {
-      added = @add(page, count, kind)
-      lines.extend(added.lines)
-      page = added.value
-    } else {
-      while page.moved(1).day != 1 { page = page.moved(1) }
-      lines.push("end of month {page.named()}")
+    taken = match turn {
+      :add(count, kind) => @add(page, count, kind)
+      :end_of(cutoff) => @cut_off(page, cutoff)
     }
 
+    lines.extend(taken.lines)
+    page = taken.value
     if not page.is_on_calendar() {
       edge = if page.year < 0 { "0000-01-01" } else { "9999-12-31" }
       whose = if label == "start" { "" } else { " of the \"{label}\" date" }
-      step = "step {at + 1} ({written([turn])}){whose}"
+      step = "step {at + 1} ({turn.label()}){whose}"
       fail Refusal { message: "{step} goes past {edge}, where the calendar stops" }
     }
   }

@@ -315,6 +315,19 @@ test "the largest count of years is refused from a date, and fits no start" with
   expect_run("'? in 0000..9999 {step} = 2027-01-01'", CommandResult { exit_code: 1, stdout })
 }
 
+test "a cut-off date has no remark, and may be a day off" with scenarios {
+  expect_output(
+    "--holidays 2028-03-31 '2028-02-29 end of quarter end of year'",
+    """
+      start             Tue 2028-02-29
+        end of quarter  Fri 2028-03-31
+        end of year     Sun 2028-12-31
+
+      Answer: Sun 2028-12-31
+      """,
+  )
+}
+
 test "if the output can't be written, it exits with 3, whatever the answer was" with scenarios {
   arguments = each("2027-01-31 + 1 month", "'? in 2027 + 1 month = 2027-03-30'")
   scenarios.run(main, autostart: false, () => {

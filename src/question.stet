@@ -9,10 +9,12 @@
 //     unknown  = "?" "in" period (".." period)? step*
 //     period   = YEAR | MONTH | DATE
 //     amount   = "-"? NUMBER (unit | "whole months" | "whole years")?
-//     step     = ("+" | "-") NUMBER unit | "end of month"
+//     step     = ("+" | "-") NUMBER unit | "end of" cutoff
+//     cutoff   = "month" | "quarter" | "year"
 //     unit     = "days" | "working days" | "months" | "years"
 import scan { Scanner }
 import time { Date }
+import ./periods { Period }
 import ./search { Unknown }
 import ./steps { Step, Unit }
 
@@ -211,12 +213,19 @@ fn read_steps(edit input: Scanner) -> List<Step> {
     } else if input.eat_token("-") {
       count = read_number(edit input)
       found.push(:add(-count, read_unit(edit input)))
-    } else if eat_phrase(edit input, "end of month") {
-      found.push(:end_of_month)
+    } else if eat_cutoff(edit input) is some(period) {
+      found.push(:end_of(period))
     } else {
       return found
     }
   }
+}
+
+fn eat_cutoff(edit input: Scanner) -> Period? {
+  if eat_phrase(edit input, "end of month") { return :month }
+  if eat_phrase(edit input, "end of quarter") { return :quarter }
+  if eat_phrase(edit input, "end of year") { return :year }
+  none
 }
 
 fn read_number(edit input: Scanner) -> Int {

@@ -11,7 +11,7 @@ test "steps are read in order, whatever the spacing and case" {
     " 2027-01-31+1Months-20Working DAY\tEnd  of\nMonth ",
   )
 
-  steps: List<Step> = [:add(1, :months), :add(-20, :working_days), :end_of_month]
+  steps: List<Step> = [:add(1, :months), :add(-20, :working_days), :end_of(:month)]
   expect parse(text) == :forward(Chain { start: date("2027-01-31"), steps })
 }
 
@@ -27,8 +27,8 @@ test "a step that isn't understood is refused" {
   expect mistake_in("2027-01-01 + 1.5 days")
     == `expected days, working days, months or years, at ".5 days"`
   expect mistake_in("2027-01-01 + 1") == "expected days, working days, months or years, at the end"
-  expect mistake_in("2027-01-01 end of year")
-    == `expected a step, such as + 3 days or end of month, at "end of year"`
+  expect mistake_in("2027-01-01 end of week")
+    == `expected a step, such as + 3 days or end of month, at "end of week"`
   expect mistake_in("2027-01-01 + 9223372036854775808 days")
     == "the number 9223372036854775808 is too large"
 }
@@ -134,7 +134,7 @@ test "a holiday that doesn't exist is named, whatever follows it" {
 }
 
 test "a measure has a unit and two dates, each with its own steps" {
-  from = Chain { start: date("2027-01-01"), steps: [:end_of_month] }
+  from = Chain { start: date("2027-01-01"), steps: [:end_of(:month)] }
   to = Chain { start: date("2027-06-01"), steps: [:add(1, :days)] }
   expect parse("working days from 2027-01-01 end of month to 2027-06-01 + 1 day")
     == :measure(:working_days, from, to)
@@ -226,7 +226,7 @@ fn written_steps(taken: [Step]) -> Text {
     text.add(match step {
       :add(count, unit) =>
         " {if count < 0 { "" } else { "+ " }}{signed(count)} {written_unit(unit)}"
-      :end_of_month => " end of month"
+      :end_of(period) => " end of {period.name}"
     })
   }
 
@@ -286,7 +286,7 @@ test "a word that's missing, extra or wrong is never guessed at" {
     "? in 2027-01-01 .. 2027-06-30 + 2 months = 2027-04-30",
     "months from ? in 2027-01-01 .. 2027-06-30 - 3 days to 2028-03-01 = - 10",
     "days from 2027-03-01 to ? in 2027-01-01 .. 2027-06-30 end of month = 30",
-    "years from ? in 2027-01-01 .. 2027-06-30 + 7 years to 2040-03-01 = 5",
+    "years from ? in 2027-01-01 .. 2027-06-30 end of year + 7 years to 2040-03-01 end of quarter = 5",
   )
     .words()
     .list()

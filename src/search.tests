@@ -12,7 +12,7 @@ test "a short month gives one result several starts, and another none" {
 }
 
 test "both ends of the range are included, and nothing beyond them" {
-  expect starts_for("2027-01-29", "2027-01-30", [:end_of_month], "2027-01-31")
+  expect starts_for("2027-01-29", "2027-01-30", [:end_of(:month)], "2027-01-31")
     == "2027-01-29 2027-01-30"
   expect starts_for("2027-01-29", "2027-01-29", [], "2027-01-29") == "2027-01-29"
 }

@@ -1,6 +1,7 @@
 // The steps of an expression, and where they lead from a date.
 import time { Date }
 import ./days
+import ./periods { Period }
 import ./workdays { Calendar }
 
 // Months and years vary in length, so a measure in them is a whole count and some days left over.
@@ -12,7 +13,7 @@ pub table Unit | noun: Str     | varies: Bool {
 }
 
 // A negative count goes back in time.
-pub type Step = add(count: Int, unit: Unit) | end_of_month
+pub type Step = add(count: Int, unit: Unit) | end_of(Period)
 
 // Where a step ends. The calendar runs from 0000-01-01 to 9999-12-31.
 pub type Landing = before_calendar | on(Date) | after_calendar
@@ -53,14 +54,21 @@ pub fn Step.apply(self, date: Date, calendar: Calendar) -> Landing {
     }
   }
 
-  claim if self is :end_of_month {
+  claim if self is :end_of(period) {
+    match period.last_day(date) {
+      some(landed) => result == :on(landed)
+      none => result == :after_calendar
+    }
+  }
+
+  claim if self is :end_of(:month) {
     result is :on(landed)
       and month_number(landed) == month_number(date)
       and landed.day == time.month_length(date.year, date.month)
   }
 
   match self {
-    :end_of_month => :on(date.with_day(time.days_in_month(date.year, date.month)))
+    :end_of(period) => if period.last_day(date) is some(day) { :on(day) } else { :after_calendar }
     :add(count, unit) => {
       landed = match unit {
         :days => date.plus_days(count)

@@ -29,7 +29,7 @@ test "a count of years whose months would wrap around leaves the calendar" {
 }
 
 test "the end of a month stays where it is" {
-  expect end_of("2028-02-03", [:end_of_month, :end_of_month]) == :on(date("2028-02-29"))
+  expect end_of("2028-02-03", [:end_of(:month), :end_of(:month)]) == :on(date("2028-02-29"))
 }
 
 test "the order of the steps matters" {

@@ -1,0 +1,33 @@
+// The periods that have a cut-off date, and where each one ends.
+import time { Date }
+
+pub type Period = month | quarter | year
+
+// Whether `date` is the last day of such a period.
+pub spec fn Period.ends_on(self, date: Date) -> Bool {
+  date.day == time.month_length(date.year, date.month) and match self {
+    :month => true
+    :quarter => date.month is 3 | 6 | 9 | 12
+    :year => date.month == 12
+  }
+}
+
+// Returns the last day of the period that holds `date`, or none if the calendar ends first.
+pub fn Period.last_day(self, date: Date) -> Date? {
+  claim never panics
+
+  // It's the earliest end on or after the date, and is only none if there's no such end.
+  claim if result is some(end) { date <= end and @ends_on(end) }
+  claim every other: Date {
+    if date <= other and @ends_on(other) { result is some(end) and end <= other }
+  }
+
+  (months, last_month) = match self {
+    :month => (1, 12)
+    :quarter => (3, 12)
+    :year => (12, 12)
+  }
+
+  within = try date.plus_months((last_month - date.month).floor_mod(months))
+  within.with_day(time.days_in_month(within.year, within.month))
+}
