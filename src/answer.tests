@@ -13,7 +13,7 @@ type Month = Int where 1 <= it <= 12
 type Count = Int where -14 <= it <= 14
 type Nudge = Int where -1 <= it <= 1
 type Kind = days | working_days | months | years
-type Cutoff = month | quarter | year
+type Cutoff = month | quarter | year | fiscal_quarter | fiscal_year
 type Turn = add(Count, Kind) | end_of(Cutoff)
 type Turns = List<Turn> where it.size <= 4
 
@@ -25,10 +25,11 @@ data Case {
   holidays: List<Offset>,
   range: (Offset, Offset),
   nudge: Nudge,
+  year_end: Month = 6,
 }
 
 data Refusal { message: Text }
-data Office { holidays: List<Page> }
+data Office { holidays: List<Page>, year_end: Month }
 
 // The lines of a working, with single spaces, and what it comes to.
 data Worked<T> { lines: List<Text>, value: T }
@@ -167,6 +168,8 @@ fn Office.cut_off(self, from: Page, cutoff: Cutoff) -> Worked<Page> {
     :month => List.filled_by(12, at => at + 1)
     :quarter => [3, 6, 9, 12]
     :year => [12]
+    :fiscal_quarter => List.filled_by(4, at => (@year_end + 3 * at - 1) % 12 + 1)
+    :fiscal_year => [@year_end]
   }
 
   var page = from
@@ -247,8 +250,9 @@ fn days_from(from: Page, to: Page) -> Int {
 type Reply = Worked<Bool>
 
 // The program's reply, with single spaces.
-fn reply_to(text: Str, calendar: Calendar) -> Reply {
-  asked = question.parse(text)
+fn Office.reply_to(self, text: Str) -> Reply {
+  calendar = Calendar(question.parse_holidays(@holidays.map(page => page.iso())))
+  asked = question.parse(text, question.parse_year_end(["{@year_end}"]))
   reply = answer(asked, calendar) catch e { fail Refusal { message: wording.refusal_text(e) } }
   lines = wording.answer_text(reply, calendar).lines().map(line => line.words().list().join(" "))
   Worked { lines, value: reply.is_found() }
@@ -256,13 +260,12 @@ fn reply_to(text: Str, calendar: Calendar) -> Reply {
 
 // Expects the same reply to `text` as the model gives, or the same refusal.
 fn Office.expect_reply(self, text: Str, model: fn() -> Reply fails Refusal) {
-  calendar = Calendar(question.parse_holidays(@holidays.map(page => page.iso())))
   wanted = model() catch refusal {
-    expect reply_to(text, calendar) fails Refusal { message: refusal.message }
+    expect @reply_to(text) fails Refusal { message: refusal.message }
     return
   }
 
-  expect reply_to(text, calendar) == wanted
+  expect @reply_to(text) == wanted
 }
 
 fn Office.expect_forward(self, text: Str, work: fn() -> Worked<Text> fails Refusal) {
@@ -304,7 +307,7 @@ fn Kind.named(self, worked: Worked<Int>) -> Worked<Text> {
 }
 
 fn Case.office(self, origin: Page) -> Office {
-  Office { holidays: @holidays.map(offset => origin.moved(offset)) }
+  Office { holidays: @holidays.map(offset => origin.moved(offset)), year_end: @year_end }
 }
 
 fn Case.ends(self, origin: Page) -> (Page, Page) {
@@ -410,6 +413,22 @@ test "years from the days around a leap day match the model" {
         range: (25, 31),
         nudge: 0,
       }.compare(origin)
+    }
+  }
+}
+
+test "every cut-off date from every month matches the model, whichever month ends the year" {
+  office = Office { holidays: [], year_end: each(1..=12) }
+  year = each(2027, 9999)
+  for month in 1..=12 {
+    first = first_of(year, month)
+    for start in [first, first.moved(first.month_length() - 1)] {
+      for cutoff in Cutoff.all {
+        turns: Turns = [:end_of(cutoff)]
+        office.expect_forward("{start.iso()} {written(turns)}", () => {
+          named(office.follow("start", start, turns))
+        })
+      }
     }
   }
 }

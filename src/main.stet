@@ -16,11 +16,23 @@ import ./workdays { Calendar }
 data Options {
   words: Words,
   holidays: List<Text>,  // days off besides Saturday and Sunday, separated by commas or spaces
+  fiscal_year_end: List<Text>,  // the fiscal year's last month, from 1 to 12
 }
 
 type Words = List<Text> where it.size > 0
 
-Options is cli.Cli { words as "EXPRESSION", holidays as "--holidays DATES" }
+Options is cli.Cli {
+  words as "EXPRESSION",
+  holidays as "--holidays DATES",
+  fiscal_year_end as "--fiscal-year-end MONTH"
+}
+
+// --fiscal-year-end is only a list so that a second one is seen and refused. std/cli says of every
+// list that it can be repeated, so that's taken off its line of the help.
+fn help_line(line: Str) -> Text {
+  is_year_end = line.trim().starts_with("--fiscal-year-end")
+  "{if is_year_end { line.trim_suffix(" (can be repeated)") } else { line }}\n"
+}
 
 // All output goes through the one call that says whether it arrived.
 claim never uses Console except [io.write_stdout]
@@ -53,10 +65,19 @@ fn main() -> u8 {
     }
   }
 
+  // The question is only read with the month that --fiscal-year-end gave, if it was given at all.
+  claim before question.parse(_, year_end) {
+    last cli.parse<Options> returned given
+      and question.parse_year_end(given.fiscal_year_end) returns month
+      and year_end == month
+  }
+
   // The whole command line is read, and a question that was understood is always worked out.
   claim after cli.parse<Options> returned given {
     question.parse_holidays(given.holidays) called
-      and (question.parse_holidays failed _ or question.parse(given.words.join(" ")) called)
+      and (question.parse_holidays failed _
+        or question.parse_year_end failed _
+        or question.parse(text: given.words.join(" ")) called)
   }
 
   claim cli.parse<Options> called
@@ -70,21 +91,25 @@ fn main() -> u8 {
 
   claim (result == 3) == (io.write_stdout failed _)
 
-  claim if question.parse_holidays failed _ or question.parse failed _ or answer.answer failed _ {
+  claim if question.parse_holidays failed _
+      or question.parse_year_end failed _
+      or question.parse failed _
+      or answer.answer failed _ {
     result == 2 and io.write_stdout never called
   }
 
   arguments = Env.args().map(argument => argument.text())
   options = cli.parse<Options>("datecalc", arguments) catch e {
     if e.reason is not :help { return io.report(2, "datecalc: {e} (see --help)") }
-    return print(e.help.map(line => "{line.unquoted()}\n").join(""), 0)
+    return print(e.help.map(line => help_line("{line.unquoted()}")).join(""), 0)
   }
 
   holidays = question.parse_holidays(options.holidays) catch e {
     return refuse("--holidays: {e.message}")
   }
 
-  asked = question.parse(options.words.join(" ")) catch e { return refuse(e.message) }
+  year_end = question.parse_year_end(options.fiscal_year_end) catch e { return refuse(e.message) }
+  asked = question.parse(options.words.join(" "), year_end) catch e { return refuse(e.message) }
   calendar = Calendar(holidays)
   reply = answer.answer(asked, calendar) catch e { return refuse(wording.refusal_text(e)) }
   print(wording.answer_text(reply, calendar), if reply.is_found() { 0 } else { 1 })

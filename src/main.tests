@@ -328,6 +328,66 @@ test "a cut-off date has no remark, and may be a day off" with scenarios {
   )
 }
 
+test "a fiscal step without --fiscal-year-end is refused, wherever it stands" with scenarios {
+  arguments = each(
+    "2027-08-15 end of fiscal year + 7 years",
+    "9999-12-31 + 1 day end of fiscal quarter",
+    "? in 9999 + 1 year end of fiscal year = 2027-12-31",
+    "days from 2027-01-01 end of fiscal quarter to ? in 2027 = 5",
+    "years from 2027-01-01 to ? in 2027 end of fiscal year = 5",
+  )
+
+  expect_refusal(
+    "'{arguments}'",
+    "a fiscal step needs the year's last month, as in --fiscal-year-end 6 for June",
+  )
+}
+
+test "a bad or second --fiscal-year-end is refused, even if no step uses it" with scenarios {
+  (options, mistake) = each(
+    ("--fiscal-year-end 13", `: expected a month from 1 to 12, at "13"`),
+    ("--fiscal-year-end -6", `: expected a month from 1 to 12, at "-6"`),
+    ("--fiscal-year-end ''", `: expected a month from 1 to 12, at ""`),
+    ("--fiscal-year-end=", `: expected a month from 1 to 12, at ""`),
+    ("--fiscal-year-end", " needs a value after it: MONTH (see --help)"),
+    ("--fiscal-year-end 6 --fiscal-year-end 6", " was given twice"),
+    ("--fiscal-year-end= --fiscal-year-end=6", " was given twice"),
+  )
+
+  expect_refusal("2027-01-01 {options}", "--fiscal-year-end{mistake}")
+}
+
+test "--fiscal-year-end affects only the fiscal steps" with scenarios {
+  expect_output(
+    "--fiscal-year-end 02 '2027-01-15 end of quarter end of fiscal quarter end of year end of fiscal year'",
+    """
+      start                    Fri 2027-01-15
+        end of quarter         Wed 2027-03-31
+        end of fiscal quarter  Mon 2027-05-31
+        end of year            Fri 2027-12-31
+        end of fiscal year     Tue 2028-02-29
+
+      Answer: Tue 2028-02-29
+      """,
+  )
+}
+
+test "a fiscal year that ends after the calendar is refused" with scenarios {
+  expect_refusal(
+    "--fiscal-year-end 6 'days from 2027-01-01 to 9999-07-01 end of fiscal year'",
+    `step 1 (end of fiscal year) of the "to" date goes past 9999-12-31, where the calendar stops`,
+  )
+}
+
+test "the help says that only --holidays can be repeated" with scenarios {
+  scenarios.run(main, autostart: false, () => {
+    help = run_command("--help").stdout
+    repeatable = help.lines().filter(line => line.contains("repeated"))
+    expect repeatable.map(line => line.words().first()) == [some("--holidays")]
+    expect help.contains("--fiscal-year-end MONTH")
+  })
+}
+
 test "if the output can't be written, it exits with 3, whatever the answer was" with scenarios {
   arguments = each("2027-01-31 + 1 month", "'? in 2027 + 1 month = 2027-03-30'")
   scenarios.run(main, autostart: false, () => {

@@ -10,10 +10,10 @@
 //     period   = YEAR | MONTH | DATE
 //     amount   = "-"? NUMBER (unit | "whole months" | "whole years")?
 //     step     = ("+" | "-") NUMBER unit | "end of" cutoff
-//     cutoff   = "month" | "quarter" | "year"
+//     cutoff   = "month" | "fiscal"? ("quarter" | "year")
 //     unit     = "days" | "working days" | "months" | "years"
 import scan { Scanner }
-import time { Date }
+import time { Date, Month }
 import ./periods { Period }
 import ./search { Unknown }
 import ./steps { Step, Unit }
@@ -37,13 +37,17 @@ const date_characters = ascii_set("0123456789-")
 const separators = ascii_set_where(c => c == ',' or c.is_space())
 const date_form = "a date, written as YYYY-MM-DD"
 
-pub fn parse(text: Str) -> Question {
+// `year_end` is the month in which the fiscal year ends, if the user gave one.
+pub fn parse(text: Str, year_end: Month? = none) -> Question {
+  // Wherever a fiscal step stands, it has the month that was given, so there was one.
+  claim if succeeds { result.keeps_to(year_end) }
+
   lowered = text.lower_ascii()
   var input = scan.new(lowered)
   question = if eat_unit(edit input) is some(unit) {
-    read_measure(edit input, unit)
+    read_measure(edit input, unit, year_end)
   } else {
-    read_date_question(edit input)
+    read_date_question(edit input, year_end)
   }
 
   next = input.skip_to_token() else return question
@@ -56,6 +60,27 @@ pub fn parse(text: Str) -> Question {
   }
 
   fail expected(input, "a step, such as + 3 days or end of month")
+}
+
+// Reads the month in which the fiscal year ends, from each use of its option.
+pub fn parse_year_end(values: [Text]) -> Month? {
+  claim if values.is_empty() { succeeds and result is none }
+  claim if succeeds and not values.is_empty() {
+    values is [value] and result is some(month) and value.parse_digits(10) == month
+  }
+
+  if values.size > 1 {
+    fail Mistake { message: "--fiscal-year-end was given twice" }
+  }
+
+  value = try values.first()
+  if value.size <= 2
+      and value.parse_digits(10) is some(number)
+      and Month.of(number) is some(month) {
+    return month
+  }
+
+  fail Mistake { message: "--fiscal-year-end: expected a month from 1 to 12, at \"{value}\"" }
 }
 
 // Reads each list by itself, so that the dates in one can't hide that another has none.
@@ -112,8 +137,8 @@ fn expected(input: Scanner, wanted: Str) -> Mistake {
   Mistake { message: "expected {wanted}, at {place}" }
 }
 
-fn read_date_question(edit input: Scanner) -> Question {
-  match read_side(edit input) {
+fn read_date_question(edit input: Scanner, year_end: Month?) -> Question {
+  match read_side(edit input, year_end) {
     :known(chain) => :forward(chain)
     :unknown(unknown) => {
       read_equals(edit input)
@@ -122,11 +147,11 @@ fn read_date_question(edit input: Scanner) -> Question {
   }
 }
 
-fn read_measure(edit input: Scanner, unit: Unit) -> Question {
+fn read_measure(edit input: Scanner, unit: Unit, year_end: Month?) -> Question {
   if not eat_phrase(edit input, "from") { fail expected(input, "the word from") }
-  first = read_side(edit input)
+  first = read_side(edit input, year_end)
   if not eat_phrase(edit input, "to") { fail expected(input, "a step or the word to") }
-  match (first, read_side(edit input)) {
+  match (first, read_side(edit input, year_end)) {
     (:known(from), :known(to)) => :measure(unit, from, to)
     (:unknown(from), :known(to)) => :find_from(unit, from, to, read_amount(edit input, unit))
     (:known(from), :unknown(to)) => :find_to(unit, from, to, read_amount(edit input, unit))
@@ -152,16 +177,16 @@ fn read_equals(edit input: Scanner) {
   if not input.eat_token("=") { fail expected(input, "a step, or = and the result") }
 }
 
-fn read_side(edit input: Scanner) -> Side {
+fn read_side(edit input: Scanner, year_end: Month?) -> Side {
   if input.eat_token("?") {
-    :unknown(read_unknown(edit input))
+    :unknown(read_unknown(edit input, year_end))
   } else {
-    :known(read_chain(edit input))
+    :known(read_chain(edit input, year_end))
   }
 }
 
 // Reads what follows a question mark.
-fn read_unknown(edit input: Scanner) -> Unknown {
+fn read_unknown(edit input: Scanner, year_end: Month?) -> Unknown {
   if not eat_phrase(edit input, "in") {
     fail expected(input, "a search range after ?, such as in 2027-01-01..2027-06-30")
   }
@@ -172,7 +197,7 @@ fn read_unknown(edit input: Scanner) -> Unknown {
     fail Mistake { message: "the range from {first} to {last} ends before it begins" }
   }
 
-  Unknown { first, last, steps: read_steps(edit input) }
+  Unknown { first, last, steps: read_steps(edit input, year_end) }
 }
 
 // Reads a year, a month or a day, and returns its first and last dates.
@@ -190,9 +215,9 @@ fn read_period(edit input: Scanner) -> (Date, Date) {
   (from, to)
 }
 
-fn read_chain(edit input: Scanner) -> Chain {
+fn read_chain(edit input: Scanner, year_end: Month?) -> Chain {
   start = read_date(edit input)
-  Chain { start, steps: read_steps(edit input) }
+  Chain { start, steps: read_steps(edit input, year_end) }
 }
 
 fn read_date(edit input: Scanner) -> Date {
@@ -204,7 +229,7 @@ fn read_date(edit input: Scanner) -> Date {
 
 fn no_such_date(word: Str) -> Mistake { Mistake { message: "there is no such date as {word}" } }
 
-fn read_steps(edit input: Scanner) -> List<Step> {
+fn read_steps(edit input: Scanner, year_end: Month?) -> List<Step> {
   var found = List<Step>()
   loop {
     if input.eat_token("+") {
@@ -213,7 +238,7 @@ fn read_steps(edit input: Scanner) -> List<Step> {
     } else if input.eat_token("-") {
       count = read_number(edit input)
       found.push(:add(-count, read_unit(edit input)))
-    } else if eat_cutoff(edit input) is some(period) {
+    } else if eat_cutoff(edit input, year_end) is some(period) {
       found.push(:end_of(period))
     } else {
       return found
@@ -221,11 +246,19 @@ fn read_steps(edit input: Scanner) -> List<Step> {
   }
 }
 
-fn eat_cutoff(edit input: Scanner) -> Period? {
+fn eat_cutoff(edit input: Scanner, year_end: Month?) -> Period? {
   if eat_phrase(edit input, "end of month") { return :month }
   if eat_phrase(edit input, "end of quarter") { return :quarter }
   if eat_phrase(edit input, "end of year") { return :year }
+  if eat_phrase(edit input, "end of fiscal quarter") { return :fiscal_quarter(required(year_end)) }
+  if eat_phrase(edit input, "end of fiscal year") { return :fiscal_year(required(year_end)) }
   none
+}
+
+fn required(year_end: Month?) -> Month {
+  year_end else fail Mistake {
+    message: "a fiscal step needs the year's last month, as in --fiscal-year-end 6 for June",
+  }
 }
 
 fn read_number(edit input: Scanner) -> Int {
@@ -268,4 +301,21 @@ fn eat_phrase(edit input: Scanner, phrase: Str) -> Bool {
 
   input = ahead
   true
+}
+
+// Whether every fiscal step in this question has `year_end` as its month.
+spec fn Question.keeps_to(self, year_end: Month?) -> Bool {
+  match self {
+    :forward(chain) => all_keep_to(chain.steps, year_end)
+    :find_start(unknown, _) => all_keep_to(unknown.steps, year_end)
+    :measure(_, from, to) => all_keep_to(from.steps, year_end) and all_keep_to(to.steps, year_end)
+    :find_from(_, unknown, chain, _) | :find_to(_, chain, unknown, _) =>
+      all_keep_to(unknown.steps, year_end) and all_keep_to(chain.steps, year_end)
+  }
+}
+
+spec fn all_keep_to(taken: [Step], year_end: Month?) -> Bool {
+  every step in taken {
+    if step is :end_of(:fiscal_quarter(month) | :fiscal_year(month)) { year_end == month }
+  }
 }

@@ -1,7 +1,7 @@
 import ./helpers { date }
 
-fn mistake_in(text: Str) -> Text {
-  _ = parse(text) catch mistake { return mistake.message }
+fn mistake_in(text: Str, year_end: Month? = none) -> Text {
+  _ = parse(text, year_end) catch mistake { return mistake.message }
   "no mistake"
 }
 
@@ -226,7 +226,7 @@ fn written_steps(taken: [Step]) -> Text {
     text.add(match step {
       :add(count, unit) =>
         " {if count < 0 { "" } else { "+ " }}{signed(count)} {written_unit(unit)}"
-      :end_of(period) => " end of {period.name}"
+      :end_of(period) => " end of {period.noun()}"
     })
   }
 
@@ -255,22 +255,70 @@ fn written(question: Question) -> Text {
   }
 }
 
-test "any question reads back as it was written" (question: Question) {
+// A question has only one fiscal year, so this gives all of its fiscal steps the same month.
+fn Question.with_year_end(take self, month: Month) -> Question {
+  var question = self
+  match edit question {
+    :forward(chain) => set_year_end(edit chain.steps, month)
+    :find_start(unknown, _) => set_year_end(edit unknown.steps, month)
+    :measure(_, from, to) => {
+      set_year_end(edit from.steps, month)
+      set_year_end(edit to.steps, month)
+    }
+    :find_from(_, unknown, chain, _) | :find_to(_, chain, unknown, _) => {
+      set_year_end(edit unknown.steps, month)
+      set_year_end(edit chain.steps, month)
+    }
+  }
+
+  question
+}
+
+fn set_year_end(edit taken: List<Step>, month: Month) {
+  for edit step in taken {
+    if step is :end_of(:fiscal_quarter(_)) { step = :end_of(:fiscal_quarter(month)) }
+    if step is :end_of(:fiscal_year(_)) { step = :end_of(:fiscal_year(month)) }
+  }
+}
+
+test "any question reads back as it was written" (drawn: Question, year_end: Month) {
+  question = drawn.with_year_end(year_end)
   text = written(question)
 
   // A number is read without its sign, so the lowest Int is one too many.
   if text.contains("9223372036854775808") {
-    expect mistake_in(text) == "the number 9223372036854775808 is too large"
+    expect mistake_in(text, year_end) == "the number 9223372036854775808 is too large"
   } else {
-    expect parse(text) == question
-    expect parse(text.upper_ascii()) == question
+    expect parse(text, year_end) == question
+    expect parse(text.upper_ascii(), year_end) == question
+
+    // Only a fiscal step needs the month.
+    if text.contains("fiscal") {
+      expect mistake_in(text).contains("--fiscal-year-end")
+    } else {
+      expect parse(text) == question
+    }
   }
+}
+
+test "the fiscal year's end is a month's number, which may have a 0 before it" {
+  month = each(1..=12)
+  expect parse_year_end(["{month}"]) == month
+  expect parse_year_end([month.zero_pad(2)]) == month
+  expect parse_year_end([]) is none
+}
+
+test "any other end of the fiscal year is refused" {
+  value =
+    each("", " ", "0", "00", "13", "006", "+6", "-6", " 6", "6 ", "6.0", "6,7", "June", "06-30")
+  message = "--fiscal-year-end: expected a month from 1 to 12, at \"{value}\""
+  expect parse_year_end([value]) fails Mistake { message: message }
 }
 
 // If `words` are accepted, the question that was read has to account for every one of them.
 fn expect_no_guess(words: [Str]) {
   text = words.join(" ")
-  question = parse(text) catch Mistake(_) { return }
+  question = parse(text, 6) catch Mistake(_) { return }
   repeated_unit = match question {
     :find_from(unit, ..) | :find_to(unit, ..) if text.ends_with("s") => " {written_unit(unit)}"
     else => ""
@@ -287,11 +335,13 @@ test "a word that's missing, extra or wrong is never guessed at" {
     "months from ? in 2027-01-01 .. 2027-06-30 - 3 days to 2028-03-01 = - 10",
     "days from 2027-03-01 to ? in 2027-01-01 .. 2027-06-30 end of month = 30",
     "years from ? in 2027-01-01 .. 2027-06-30 end of year + 7 years to 2040-03-01 end of quarter = 5",
+    "2027-05-15 end of fiscal quarter + 2 years end of fiscal year",
   )
     .words()
     .list()
 
-  others = "+ - = ? .. , # // 7 2027-05-05 in from to end of working days whole months years weeks"
+  others =
+    "+ - = ? .. , # // 7 2027-05-05 in from to end of working days whole months years fiscal weeks"
   for at in 0..=words.size {
     before = words[..at]
     after = words[min(at + 1, words.size)..]

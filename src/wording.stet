@@ -160,7 +160,7 @@ fn pull_back_text(move: Move) -> Text {
 fn step_text(step: Step) -> Text {
   match step {
     :add(count, unit) => "{if count < 0 { "-" } else { "+" }} {count.abs().with_noun(unit.noun)}"
-    :end_of(period) => "end of {period.name}"
+    :end_of(period) => "end of {period.noun()}"
   }
 }
 
