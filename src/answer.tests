@@ -14,7 +14,7 @@ type Count = Int where -14 <= it <= 14
 type Nudge = Int where -1 <= it <= 1
 type Kind = days | working_days | months | years
 type Cutoff = month | quarter | year | fiscal_quarter | fiscal_year
-type Turn = add(Count, Kind) | end_of(Cutoff)
+type Turn = add(Count, Kind) | end_of(Cutoff) | or_next | or_previous
 type Turns = List<Turn> where it.size <= 4
 
 // The parts from which one question of each kind is made.
@@ -122,6 +122,8 @@ fn Turn.label(self) -> Text {
   match self {
     :add(count, kind) => turn_text(count, kind)
     :end_of(cutoff) => "end of {cutoff.name.replace("_", " ")}"
+    :or_next => "or next working day"
+    :or_previous => "or previous working day"
   }
 }
 
@@ -180,12 +182,31 @@ fn Office.cut_off(self, from: Page, cutoff: Cutoff) -> Worked<Page> {
   Worked { lines: ["{Turn.end_of(cutoff).label()} {page.named()}"], value: page }
 }
 
+fn Office.move_off(self, from: Page, turn: Turn) -> Worked<Page> {
+  (direction, way) = if turn is :or_next { (1, "later") } else { (-1, "earlier") }
+  var page = from, distance = 0, skipped = List<Text>()
+  while page.weekday >= 5 or @holidays.has(page) {
+    if page.weekday < 5 { skipped.push(page.iso()) }
+    page = page.moved(direction)
+    distance += 1
+  }
+
+  var line = "{turn.label()} {page.named()}"
+  if distance > 0 { line.add(" moved {Kind.days.counted(distance)} {way}") }
+  if not skipped.is_empty() {
+    line.add("; skips {skipped.size.with_noun("holiday")}: {skipped.sorted().join(", ")}")
+  }
+
+  Worked { lines: [line], value: page }
+}
+
 fn Office.follow(self, label: Str, start: Page, turns: [Turn]) -> Worked<Page> {
   var lines: List<Text> = ["{label} {start.named()}"], page = start
   for at, turn in turns {
     taken = match turn {
       :add(count, kind) => @add(page, count, kind)
       :end_of(cutoff) => @cut_off(page, cutoff)
+      :or_next | :or_previous => @move_off(page, turn)
     }
 
     lines.extend(taken.lines)
@@ -428,6 +449,26 @@ test "every cut-off date from every month matches the model, whichever month end
         office.expect_forward("{start.iso()} {written(turns)}", () => {
           named(office.follow("start", start, turns))
         })
+      }
+    }
+  }
+}
+
+test "moving off any run of days off matches the model, even at the calendar's ends" {
+  origin = each(first_page, first_of(2027, 3).moved(23), first_of(10_000, 1).moved(-7))
+  turns: Turns = [each(Turn.or_next, :or_previous)]
+  for first in 0..7 {
+    for size in 0..=7 - first {
+      holidays = List.filled_by(size, at => Offset(first + at))
+      for start in 0..7 {
+        Case {
+          kind: :days,
+          from: (start, turns),
+          to: (0, []),
+          holidays,
+          range: (0, 6),
+          nudge: 0,
+        }.compare_dates(origin)
       }
     }
   }

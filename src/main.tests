@@ -379,6 +379,82 @@ test "a fiscal year that ends after the calendar is refused" with scenarios {
   )
 }
 
+test "a move off a day off says how far, and names the holiday that it left" with scenarios {
+  expect_output(
+    "--holidays 2027-03-26,2027-03-29 '2027-02-24 + 30 days or next working day'",
+    """
+      start                  Wed 2027-02-24
+        + 30 days            Fri 2027-03-26
+        or next working day  Tue 2027-03-30  moved 4 days later; skips 2 holidays: 2027-03-26, 2027-03-29
+
+      Answer: Tue 2027-03-30
+      """,
+  )
+}
+
+test "going backward from a Monday, the starts that met the weekend are listed too" with scenarios {
+  expect_output(
+    "'? in 2027-01-01..2027-12-31 + 30 days or next working day = 2027-05-03'",
+    """
+      start                  Thu 2027-04-01
+        + 30 days            Sat 2027-05-01
+        or next working day  Mon 2027-05-03  moved 2 days later
+
+      start                  Fri 2027-04-02
+        + 30 days            Sun 2027-05-02
+        or next working day  Mon 2027-05-03  moved 1 day later
+
+      start                  Sat 2027-04-03
+        + 30 days            Mon 2027-05-03
+        or next working day  Mon 2027-05-03
+
+      Answer: 3 starts from 2027-01-01 to 2027-12-31 give Mon 2027-05-03
+        Thu 2027-04-01
+        Fri 2027-04-02
+        Sat 2027-04-03
+      """,
+  )
+}
+
+test "cut-off dates and moves off a day off apply in written order" with scenarios {
+  fiscal = "end of fiscal quarter or previous working day"
+  expect_output(
+    "--fiscal-year-end 4 '2027-05-15 {fiscal} end of quarter or next working day end of year'",
+    """
+      start                      Sat 2027-05-15
+        end of fiscal quarter    Sat 2027-07-31
+        or previous working day  Fri 2027-07-30  moved 1 day earlier
+        end of quarter           Thu 2027-09-30
+        or next working day      Thu 2027-09-30
+        end of year              Fri 2027-12-31
+
+      Answer: Fri 2027-12-31
+      """,
+  )
+}
+
+test "seven years from the end of the fiscal year can be solved backward" with scenarios {
+  schedule = "end of fiscal year + 7 years or previous working day"
+  expect_output(
+    "--fiscal-year-end 6 '? in 2027-06-29..2027-07-02 {schedule} = 2035-06-29'",
+    """
+      start                      Thu 2027-07-01
+        end of fiscal year       Fri 2028-06-30
+        + 7 years                Sat 2035-06-30
+        or previous working day  Fri 2035-06-29  moved 1 day earlier
+
+      start                      Fri 2027-07-02
+        end of fiscal year       Fri 2028-06-30
+        + 7 years                Sat 2035-06-30
+        or previous working day  Fri 2035-06-29  moved 1 day earlier
+
+      Answer: 2 starts from 2027-06-29 to 2027-07-02 give Fri 2035-06-29
+        Thu 2027-07-01
+        Fri 2027-07-02
+      """,
+  )
+}
+
 test "the help says that only --holidays can be repeated" with scenarios {
   scenarios.run(main, autostart: false, () => {
     help = run_command("--help").stdout

@@ -9,7 +9,7 @@
 //     unknown  = "?" "in" period (".." period)? step*
 //     period   = YEAR | MONTH | DATE
 //     amount   = "-"? NUMBER (unit | "whole months" | "whole years")?
-//     step     = ("+" | "-") NUMBER unit | "end of" cutoff
+//     step     = ("+" | "-") NUMBER unit | "end of" cutoff | "or" ("next" | "previous") "working day"
 //     cutoff   = "month" | "fiscal"? ("quarter" | "year")
 //     unit     = "days" | "working days" | "months" | "years"
 import scan { Scanner }
@@ -240,6 +240,10 @@ fn read_steps(edit input: Scanner, year_end: Month?) -> List<Step> {
       found.push(:add(-count, read_unit(edit input)))
     } else if eat_cutoff(edit input, year_end) is some(period) {
       found.push(:end_of(period))
+    } else if eat_phrase(edit input, "or next working day") {
+      found.push(:or_working_day(:next))
+    } else if eat_phrase(edit input, "or previous working day") {
+      found.push(:or_working_day(:previous))
     } else {
       return found
     }

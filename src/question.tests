@@ -227,6 +227,7 @@ fn written_steps(taken: [Step]) -> Text {
       :add(count, unit) =>
         " {if count < 0 { "" } else { "+ " }}{signed(count)} {written_unit(unit)}"
       :end_of(period) => " end of {period.noun()}"
+      :or_working_day(direction) => " or {direction.name} working day"
     })
   }
 
@@ -336,12 +337,12 @@ test "a word that's missing, extra or wrong is never guessed at" {
     "days from 2027-03-01 to ? in 2027-01-01 .. 2027-06-30 end of month = 30",
     "years from ? in 2027-01-01 .. 2027-06-30 end of year + 7 years to 2040-03-01 end of quarter = 5",
     "2027-05-15 end of fiscal quarter + 2 years end of fiscal year",
+    "days from 2027-05-15 or previous working day to 2027-06-01 + 30 days or next working day",
   )
     .words()
     .list()
 
-  others =
-    "+ - = ? .. , # // 7 2027-05-05 in from to end of working days whole months years fiscal weeks"
+  others = "+ - = ? .. , # // 7 2027-05-05 in from to end of working days whole months years fiscal or next weeks"
   for at in 0..=words.size {
     before = words[..at]
     after = words[min(at + 1, words.size)..]

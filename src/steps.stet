@@ -2,7 +2,7 @@
 import time { Date }
 import ./days
 import ./periods { Period }
-import ./workdays { Calendar }
+import ./workdays { Calendar, Direction }
 
 // Months and years vary in length, so a measure in them is a whole count and some days left over.
 pub table Unit | noun: Str     | varies: Bool {
@@ -13,7 +13,7 @@ pub table Unit | noun: Str     | varies: Bool {
 }
 
 // A negative count goes back in time.
-pub type Step = add(count: Int, unit: Unit) | end_of(Period)
+pub type Step = add(count: Int, unit: Unit) | end_of(Period) | or_working_day(Direction)
 
 // Where a step ends. The calendar runs from 0000-01-01 to 9999-12-31.
 pub type Landing = before_calendar | on(Date) | after_calendar
@@ -67,8 +67,19 @@ pub fn Step.apply(self, date: Date, calendar: Calendar) -> Landing {
       and landed.day == time.month_length(date.year, date.month)
   }
 
+  claim if self is :or_working_day(direction) {
+    match calendar.nearest_working_day(date, direction) {
+      some(landed) => result == :on(landed)
+      none => result == if direction is :previous { :before_calendar } else { :after_calendar }
+    }
+  }
+
   match self {
-    :end_of(period) => if period.last_day(date) is some(day) { :on(day) } else { :after_calendar }
+    :end_of(period) => Landing.of(period.last_day(date), is_going_back: false)
+    :or_working_day(direction) => Landing.of(
+      calendar.nearest_working_day(date, direction),
+      is_going_back: direction is :previous,
+    )
     :add(count, unit) => {
       landed = match unit {
         :days => date.plus_days(count)
@@ -77,15 +88,15 @@ pub fn Step.apply(self, date: Date, calendar: Calendar) -> Landing {
         :years => plus_years(date, count)
       }
 
-      if landed is some(day) {
-        :on(day)
-      } else if count < 0 {
-        :before_calendar
-      } else {
-        :after_calendar
-      }
+      Landing.of(landed, is_going_back: count < 0)
     }
   }
+}
+
+// A step that reached no date went past the end of the calendar that it was heading for.
+fn Landing.of(landed: Date?, is_going_back: Bool) -> Landing {
+  if landed is some(day) { return :on(day) }
+  if is_going_back { :before_calendar } else { :after_calendar }
 }
 
 // A count of years whose months overflow is far off the calendar, so that gives none too.

@@ -128,13 +128,34 @@ fn move_row(move: Move, calendar: Calendar) -> Row {
     result[2..] == holiday_remark(move.from, move.to, calendar)
   }
 
+  claim if move.step is :end_of(_) { result.size == 2 }
+  claim if move.step is :or_working_day(_) {
+    result[2..] == if move.to == move.from { [] } else { [moved_text(move, calendar)] }
+  }
+
   var row: Row = ["  {step_text(move.step)}", dated(move.to)]
   if move.is_pulled_back() { row.push(pull_back_text(move)) }
   if move.step is :add(_, :working_days) {
     row.append(holiday_remark(move.from, move.to, calendar))
   }
 
+  if move.step is :or_working_day(_) and move.to != move.from {
+    row.push(moved_text(move, calendar))
+  }
+
   row
+}
+
+// Says how far a date moved off a day off, and names the holidays on the way.
+fn moved_text(move: Move, calendar: Calendar) -> Text {
+  claim result.starts_with("moved")
+  claim result.ends_with(comma_separated(calendar.holidays_passed(move.to, move.from)))
+
+  distance = time.days_between(move.from, move.to)
+  moved = "moved {distance.abs().with_noun("day")} {if distance < 0 { "earlier" } else { "later" }}"
+
+  // The dates are swapped so that the one that it moved from is named too, if it's a holiday.
+  if holiday_remark(move.to, move.from, calendar) is [skips] { "{moved}; {skips}" } else { moved }
 }
 
 // The cell that names the holidays between two dates, or no cell if there are none.
@@ -161,6 +182,7 @@ fn step_text(step: Step) -> Text {
   match step {
     :add(count, unit) => "{if count < 0 { "-" } else { "+" }} {count.abs().with_noun(unit.noun)}"
     :end_of(period) => "end of {period.noun()}"
+    :or_working_day(direction) => "or {direction.name} working day"
   }
 }
 

@@ -10,6 +10,9 @@ pub type Calendar { holidays: List<DayNumber> = [] }
     every j in 0..i { @holidays[j] < @holidays[i] }
   }
 
+// Which way to move off a day off.
+pub type Direction = next | previous
+
 // Adding this to a day's number counts it from the Monday before the calendar's first day.
 const monday_offset = 719_533
 
@@ -68,6 +71,35 @@ pub fn Calendar.plus_working_days(self, date: Date, count: Int) -> Date? {
   if count < 1 - from or count > @count_through(last_day) - from { return none }
   place = from + count
   Date.from_day_number(days.first_where(first_day, last_day, each => @count_through(each) >= place))
+}
+
+// Returns `date` if it's a working day, and otherwise the first one in that direction. Returns none
+// if the calendar ends first.
+pub fn Calendar.nearest_working_day(self, date: Date, direction: Direction) -> Date? {
+  claim never panics
+
+  // It ends on a working day, and never moves one.
+  claim if result is some(landed) {
+    @is_working(time.epoch_day(landed)) and direction.leads(date, landed)
+  }
+
+  claim if @is_working(time.epoch_day(date)) { result == date }
+
+  // It never passes one, and is only none if there's none to find.
+  claim every other: Date {
+    if @is_working(time.epoch_day(other)) and direction.leads(date, other) {
+      result is some(landed) and direction.leads(landed, other)
+    }
+  }
+
+  day = date.day_number()
+  if @count_through(day) > @count_through(day - 1) { return date }
+  @plus_working_days(date, if direction is :next { 1 } else { -1 })
+}
+
+// Whether `to` is `from` itself, or lies in this direction from it.
+pub spec fn Direction.leads(self, from: Date, to: Date) -> Bool {
+  if self is :next { from <= to } else { to <= from }
 }
 
 // Counts the working days on the way from `from` to `to`, including `to` and not `from`. The count

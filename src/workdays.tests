@@ -36,3 +36,25 @@ test "a holiday is named if it's the second date, but not if it's the first" {
   expect calendar.holidays_passed(friday, monday) == [monday, wednesday]
   expect calendar.holidays_passed(monday, monday).is_empty()
 }
+
+fn nearest(start: Str, direction: Direction, holidays: [Str] = []) -> Text {
+  landed = Calendar(holidays.map(text => date(text))).nearest_working_day(date(start), direction)
+  if landed is some(day) { "{day}" } else { "off the calendar" }
+}
+
+test "a working day stays, and a day off moves to the first working day in that direction" {
+  holidays: List<Str> = ["2027-03-29", "2027-03-26"]
+  working = each("2027-03-25", "2027-03-30")
+  expect nearest(working, each(Direction.all), holidays) == working
+  for day_off in ["2027-03-26", "2027-03-27", "2027-03-28", "2027-03-29"] {
+    expect nearest(day_off, :next, holidays) == "2027-03-30"
+    expect nearest(day_off, :previous, holidays) == "2027-03-25"
+  }
+}
+
+test "the calendar may end before the nearest working day" {
+  expect nearest("0000-01-01", :next) == "0000-01-03"
+  expect nearest("0000-01-02", :previous) == "off the calendar"
+  expect nearest("9999-12-31", :next) == "9999-12-31"
+  expect nearest("9999-12-31", :next, ["9999-12-31"]) == "off the calendar"
+}
