@@ -13,6 +13,16 @@ import ./workdays { Calendar }
 //   datecalc 'working days from 2027-01-04 to 2027-03-01'
 //   datecalc '? in 2027-01-01..2027-06-30 + 1 month = 2027-02-28'
 //   datecalc 'working days from ? in 2027 to 2027-03-01 = 10'
+//   datecalc --fiscal-year-end 6 '2027-08-15 end of fiscal year + 7 years or next working day'
+//
+// Steps apply from left to right, and each + may be a -:
+//
+//   + N days, + N working days, + N months, + N years
+//   end of month, end of quarter, end of year
+//   end of fiscal quarter, end of fiscal year (these two need --fiscal-year-end)
+//   or next working day, or previous working day
+//
+// A measure is in days, working days, months or years.
 data Options {
   words: Words,
   holidays: List<Text>,  // days off besides Saturday and Sunday, separated by commas or spaces

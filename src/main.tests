@@ -1,5 +1,7 @@
 // These tests run the real main on a simulated machine.
 import server/scenarios { CommandResult, run_command, start_command }
+import ./steps { Unit }
+import ./workdays { Direction }
 
 fn expect_run(arguments: Str, wanted: CommandResult) {
   scenarios.run(main, autostart: false, () => { expect run_command(arguments) == wanted })
@@ -453,6 +455,17 @@ test "seven years from the end of the fiscal year can be solved backward" with s
         Fri 2027-07-02
       """,
   )
+}
+
+test "the help lists every step" with scenarios {
+  cutoffs = ["month", "quarter", "year", "fiscal quarter", "fiscal year"]
+  listed = Unit.all.map(unit => "+ N {unit.noun}s")
+    + cutoffs.map(period => "end of {period}")
+    + Direction.all.map(direction => "or {direction.name} working day")
+  scenarios.run(main, autostart: false, () => {
+    help = run_command("--help").stdout
+    for step in listed { expect help.contains(step) }
+  })
 }
 
 test "the help says that only --holidays can be repeated" with scenarios {
