@@ -135,15 +135,17 @@ pub fn Calendar.holidays_passed(self, from: Date, to: Date) -> List<Date> {
 
   start = from.day_number()
   end = to.day_number()
-  passed = @holidays.filter(day => start < day <= end or end <= day < start)
-  proof counts_each_day(self, from, to)
-  proof splits_the_weekdays(self, start + 1, end + 1)
-  proof splits_the_weekdays(self, end, start)
-  prove if start <= end {
-    passed.size == @holidays.count(day => start + 1 <= day < end + 1)
-  }
+  (first, until) = if start <= end { (start + 1, end + 1) } else { (end, start) }
 
-  prove if start > end { passed.size == @holidays.count(day => end <= day < start) }
+  // An answer may have millions of rows, so each one searches the holidays and doesn't scan them.
+  low = @holidays.partition_point(day => day < first)
+  high = @holidays.partition_point(day => day < until)
+  passed = @holidays[low..high]
+  proof counts_each_day(self, from, to)
+  proof splits_the_weekdays(self, first, until)
+  proof counts_a_prefix(@holidays, first - 1, low)
+  proof counts_a_prefix(@holidays, until - 1, high)
+  prove passed.size == @holidays.count(day => first <= day < until)
   passed.map(day => Date.from_day_number(day))
 }
 

@@ -33,3 +33,22 @@ expect_answer '1 start from 0000-01-01 to 9999-12-31 gives 2,608,875 working day
 
 "$PROGRAM" 'months from 9999-12-31 to 0000-01-01' > out
 expect_answer '-119,999 whole months'
+
+# A whole year of starts fits, and each has its own working of all those steps.
+"$PROGRAM" --holidays "$holidays" "? in 0000..9999 end of year $steps = 2027-12-31" > out
+expect_answer '365 starts from 0000-01-01 to 9999-12-31 give Fri 2027-12-31'
+
+schedule=$(awk 'BEGIN { for (i = 0; i < 2000; i++) printf " end of fiscal year + 1 year or previous working day" }')
+"$PROGRAM" --holidays "$holidays" --fiscal-year-end 6 "years from 2027-01-01 to ? in 0000..9999 $schedule = 2000" > out
+expect_answer '365 starts from 0000-01-01 to 9999-12-31 give 2,000 whole years'
+grep -qxF '  Wed 2027-06-30' out
+
+# The longest run of days off that fits: every day from 2000 to 2029.
+closed=$(awk 'BEGIN {
+  split("31 28 31 30 31 30 31 31 30 31 30 31", size)
+  for (y = 2000; y < 2030; y++) for (m = 1; m <= 12; m++)
+    for (d = 1; d <= size[m] + (m == 2 && y % 4 == 0); d++) printf "%d-%02d-%02d,", y, m, d
+}')
+"$PROGRAM" --holidays "$closed" '2000-01-01 or next working day' > out
+expect_answer 'Tue 2030-01-01'
+grep -qF 'moved 10,958 days later; skips 7,826 holidays: 2000-01-03, ' out
