@@ -195,7 +195,9 @@ spec fn Trail.follows(self, chain: Chain, calendar: Calendar) -> Bool {
 // Whether this goes from one date to the other by that many months or years, and then by any days
 // left over.
 spec fn Trail.accounts_for(self, from: Date, count: Int, unit: Unit, to: Date) -> Bool {
-  reached = from.plus_months(if unit is :years { 12 * count } else { count }) else return false
+  months = if unit is :years { 12 * count } else { count }
+  if months < Int.min_value() or months > Int.max_value() { return false }
+  reached = from.plus_months(months) else return false
   whole = Move { step: :add(count, unit), from, to: reached }
   rest = Move { step: :add(time.epoch_day(to) - time.epoch_day(reached), :days), from: reached, to }
   @start == from

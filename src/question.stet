@@ -138,6 +138,8 @@ fn expected(input: Scanner, wanted: Str) -> Mistake {
 }
 
 fn read_date_question(edit input: Scanner, year_end: Month?) -> Question {
+  claim if succeeds { result.keeps_to(year_end) }
+
   match read_side(edit input, year_end) {
     :known(chain) => :forward(chain)
     :unknown(unknown) => {
@@ -148,6 +150,8 @@ fn read_date_question(edit input: Scanner, year_end: Month?) -> Question {
 }
 
 fn read_measure(edit input: Scanner, unit: Unit, year_end: Month?) -> Question {
+  claim if succeeds { result.keeps_to(year_end) }
+
   if not eat_phrase(edit input, "from") { fail expected(input, "the word from") }
   first = read_side(edit input, year_end)
   if not eat_phrase(edit input, "to") { fail expected(input, "a step or the word to") }
@@ -187,6 +191,8 @@ fn read_side(edit input: Scanner, year_end: Month?) -> Side {
 
 // Reads what follows a question mark.
 fn read_unknown(edit input: Scanner, year_end: Month?) -> Unknown {
+  claim if succeeds { all_keep_to(result.steps, year_end) }
+
   if not eat_phrase(edit input, "in") {
     fail expected(input, "a search range after ?, such as in 2027-01-01..2027-06-30")
   }
@@ -216,6 +222,8 @@ fn read_period(edit input: Scanner) -> (Date, Date) {
 }
 
 fn read_chain(edit input: Scanner, year_end: Month?) -> Chain {
+  claim if succeeds { all_keep_to(result.steps, year_end) }
+
   start = read_date(edit input)
   Chain { start, steps: read_steps(edit input, year_end) }
 }
@@ -230,6 +238,8 @@ fn read_date(edit input: Scanner) -> Date {
 fn no_such_date(word: Str) -> Mistake { Mistake { message: "there is no such date as {word}" } }
 
 fn read_steps(edit input: Scanner, year_end: Month?) -> List<Step> {
+  claim if succeeds { all_keep_to(result, year_end) }
+
   var found = List<Step>()
   loop {
     if input.eat_token("+") {

@@ -90,6 +90,15 @@ pub fn Calendar.nearest_working_day(self, date: Date, direction: Direction) -> D
     if @is_working(time.epoch_day(other)) and direction.leads(date, other) {
       result is some(landed) and direction.leads(landed, other)
     }
+  } by {
+    spec at = time.epoch_day(other)
+    count_never_falls(self, at, time.epoch_day(date))
+    count_never_falls(self, time.epoch_day(date), at - 1)
+    count_never_falls(self, at, last_day)
+    if result is some(landed) {
+      count_never_falls(self, at, time.epoch_day(landed) - 1)
+      count_never_falls(self, time.epoch_day(landed), at - 1)
+    }
   }
 
   day = date.day_number()
