@@ -1,7 +1,8 @@
 # datecalc
 
-A date calculator that works both ways. It adds months, days and working days and shows each step.
-If you know the due date and not the date it was counted from, it lists every start that fits.
+A date calculator that works both ways. It adds years, months, days and working days, jumps to cut-off
+dates, moves off days off, and shows each step. If you know the due date and not the date it was
+counted from, it lists every start that fits.
 
 Build it with `stet build -o datecalc`. Put an expression in quotes, to keep the shell from its `?`.
 
@@ -35,6 +36,14 @@ Build it with `stet build -o datecalc`. Put an expression in quotes, to keep the
     Answer: 1 start from 2027-01-01 to 2027-12-31 gives 3 working days
       Wed 2027-03-24
 
+    $ ./datecalc --fiscal-year-end 6 '2027-08-15 end of fiscal year + 7 years or next working day'
+    start                  Sun 2027-08-15
+      end of fiscal year   Fri 2028-06-30
+      + 7 years            Sat 2035-06-30
+      or next working day  Mon 2035-07-02  moved 2 days later
+
+    Answer: Mon 2035-07-02
+
 ## Expressions
 Dates are written YYYY-MM-DD, from 0000-01-01 to 9999-12-31. Any steps may follow a starting date,
 and they apply from left to right.
@@ -43,18 +52,29 @@ and they apply from left to right.
 |-|-|
 | `+ 30 days`, `- 30 days` | move by calendar days |
 | `+ 2 months`, `- 2 months` | keep the day of the month, or pull it back to the last day of a month that's too short |
+| `+ 7 years`, `- 7 years` | move by twelve months for each year, in one jump, so February 29, 2028 + 4 years is February 29 |
 | `+ 5 working days`, `- 5 working days` | count Monday to Friday, less holidays. The date that you count from isn't counted |
+| `or next working day`, `or previous working day` | leave a working day alone, and move any other date to the first working day after it, or before it |
 | `end of month` | jump to the month's last day |
-| `days from A to B` | measure, also in `working days` or `months`. A and B may each have steps. It's negative if B is earlier |
+| `end of quarter` | jump to March 31, June 30, September 30 or December 31 |
+| `end of year` | jump to December 31 |
+| `end of fiscal year` | jump to the last day of the month that `--fiscal-year-end` gives |
+| `end of fiscal quarter` | jump to the last day of that month, or of every third month from it |
+| `days from A to B` | measure, also in `working days`, `months` or `years`. A and B may each have steps. It's negative if B is earlier |
 | `? in RANGE` … `= RESULT` | find a starting date, which may be A or B. The result is a date, or a number for a measure |
 
 A range is `FIRST..LAST`, and includes both. Each end may be a year, a month or a date, and one alone
 will do: `2027`, `2027-03`, `2026..2027-03-15`.
 
-A measure in working days counts B and not A. One in months gives the whole months that can be added
-to A without passing B, and the working shows the days left over. Any measure's answer can follow `=`
-just as it was printed, as in `= 3 whole months` or `= -1,000 days`. The word `whole` is only accepted
-in the result of a measure in months.
+A measure in working days counts B and not A. One in months or years gives the whole months or years
+that can be added to A without passing B, and the working shows the days left over. Any measure's
+answer can follow `=` just as it was printed, as in `= 3 whole months` or `= -1,000 days`. The word
+`whole` is only accepted in the result of a measure in months or years, before that measure's own unit.
+
+An `end of` step goes to the end of the period that holds the date, so a date that's already there
+stays. `--fiscal-year-end` takes a month from 1 to 12, as in `--fiscal-year-end 6` for June, and may
+be given once. A fiscal year can only end on a month's last day, which for February is the 29th in a
+leap year. The option affects only the two fiscal steps, and they're refused without it.
 
 `--holidays` takes dates separated by commas, spaces or lines, so for a file of them write
 `--holidays "$(cat holidays.txt)"`. One that has no dates is refused, which catches a mistyped name
@@ -69,38 +89,49 @@ The proofs don't cover how text is read as a date or an expression. These hold f
 question, and for every date, range, list of steps and list of holidays:
 - There's no answer unless at least one date was read from each `--holidays`, and no date that was
   read from one counts as a working day.
+- Every fiscal step that was read has the month that was read from `--fiscal-year-end`. There's no
+  answer if there's such a step and no option, if the option was given twice, or if its value isn't
+  a number from 1 to 12.
 - A backward answer lists every date in the range that gives the result, and no other. It lists each
   once, earliest first, with its own working. It says "no start" exactly when none fits.
 - Steps apply in written order, and each does what the table above says. The working has a row for
   the start and then one for each step, in order, with the date that it reached.
-- A step's row says "pulled back" exactly when it moves by months into a month that lacks its day.
-  That includes the check under a measure in months.
+- A step's row says "pulled back" exactly when it moves by months or years into a month that lacks
+  its day. That includes the check under a measure in months or years.
+- An `or … working day` step always ends on a working day, never moves one, and never passes one. It
+  only leaves the calendar if there's no working day in that direction. Its row has a remark exactly
+  when it moved, and the holidays that are found for it are exactly those on weekdays along the way,
+  including the date that it moved from, earliest first.
+- An `end of` step gives the earliest end of that period on or after the date, and only leaves the
+  calendar if there's none. Its row has no remark.
 - Adding or measuring working days counts exactly the weekdays that aren't holidays, even from or
   to a day off. A step of one or more lands on a working day.
 - The holidays that are found for a step or a measure in working days are exactly those on weekdays
   along the way, each once and in order. With the days counted, they make up all of those weekdays.
-- Measuring from a date to where one step of days, working days or months landed gives that step's
-  count. A measure in months is the most that fit between the two dates.
+- Measuring from a date to where one step of days, working days, months or years landed gives that
+  step's count. A measure in months or years is the most that fit between the two dates.
 - A question that was understood is refused exactly when the steps from a date that it gives leave
   the calendar. The date and the step that are found for the refusal do leave it, at the end that's
   found, and if both dates of a measure leave, it's the first. Putting that into words is only tested.
 - Working out an answer never panics.
 - The command writes the answer to the question that it read, and exits with 0, 1 or 3 as above. If
-  it refuses the expression or the holidays, it writes no answer and exits with 2.
+  it refuses the expression, the holidays or the fiscal year's end, it writes no answer and exits
+  with 2.
 - It exits with 3 exactly when its output couldn't be written, whether that's an answer or the help.
 
 These are only tested:
 - **Reading** the command line, the expression and the holidays, and so the rule that a mistake is
-  refused. Generated questions and files of holidays have to read back as they were written. Tests
-  also drop, add and replace each word of five expressions, and try dates that don't exist. A bad
-  entry in a generated list of holidays has to be quoted whole and alone, and the printed answer to a
-  generated measure has to mean the same after `=`.
+  refused. Generated questions and files of holidays have to read back as they were written, and
+  each month has to be accepted as the fiscal year's end. Tests also drop, add and replace each word
+  of eight expressions, and try dates that don't exist. A bad entry in a generated list of holidays
+  has to be quoted whole and alone, and the printed answer to a generated measure has to mean the
+  same after `=`.
 - **The rest of the wording**: how a step, a count, a weekday and a list of holidays are written, what
-  follows "pulled back", the count, range and result in a backward answer's "Answer:" line, the
-  messages for mistakes, and laying the rows out as a table. The proofs about what's printed assume
-  that this code returns.
+  follows "pulled back", the days and the "later" or "earlier" that follow "moved", the count, range
+  and result in a backward answer's "Answer:" line, the messages for mistakes, the help, and laying
+  the rows out as a table. The proofs about what's printed assume that this code returns.
 
-For the wording, whole answers are compared, line for line, with a model that goes one day at a time
-and tries every start. Its questions fall around a leap day, a century's end with and without one,
-both ends of the calendar, and months drawn from all of it. Their steps count at most 14, so longer
-counts are compared with one walk through all 10,000 years.
+For the wording, whole answers are compared, line for line, with a model that goes a day or a month
+at a time and tries every start. Its questions fall around a leap day, a century's end with and without
+one, both ends of the calendar, and months drawn from all of it. Their steps count at most 14, so
+longer counts are compared with one walk through all 10,000 years.

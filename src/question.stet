@@ -9,7 +9,8 @@
 //     unknown  = "?" "in" period (".." period)? step*
 //     period   = YEAR | MONTH | DATE
 //     amount   = "-"? NUMBER (unit | "whole months" | "whole years")?
-//     step     = ("+" | "-") NUMBER unit | "end of" cutoff | "or" ("next" | "previous") "working day"
+//     step     = ("+" | "-") NUMBER unit | "end of" cutoff
+//              | "or" ("next" | "previous") "working day"
 //     cutoff   = "month" | "fiscal"? ("quarter" | "year")
 //     unit     = "days" | "working days" | "months" | "years"
 import scan { Scanner }
