@@ -1,13 +1,19 @@
 # Notes
 
 ## Open questions about the spec
-None.
+May a long backward answer leave out a working in which a day is pulled back? The ticket "Shorten a
+long backward answer" shows just the first and the last, but SPEC.md and rule 4 say that the working
+shows it whenever a day is pulled back. The ticket doesn't name that rule, so the rule stands, and
+every such working is shown. So if every start is pulled back, as in
+`? in 2027 end of year + 6 months = 2028-06-30`, nothing is left out. Would it be enough to show
+each different pull-back once?
 
 ## Rules that must always hold
 1. A backward answer leaves out no date in my range that gives my result, and says so if none does.
 2. Every start that's listed is in my range, is listed once, and gives my result when run forward.
 3. Steps apply in the order that I wrote them, and each is shown.
-4. Whenever a short month pulls a day back, the working says so, going forward or backward.
+4. Whenever a short month pulls a day back, the working says so, going forward or backward. Such a
+   working is never left out of a long answer.
 5. Counting working days never counts, or lands on, a weekend or a holiday, and skips no other day.
 6. Measuring agrees with adding: if I add some days, working days, months or years, and measure from
    where I started, I get the same number back.
@@ -20,12 +26,19 @@ None.
 12. An `end of` step gives the earliest end of that period on or after the date.
 13. A fiscal step only ever uses the month that I gave. If I gave none, there's no answer, wherever
     the step stands.
+14. However many workings are left out, every start that fits is listed under "Answer:".
+15. The workings that are shown come earliest first, and each is exactly the one that its start gets
+    going forward.
+16. The workings that are shown and those that are counted as left out add up to the number of starts.
 
 ## Other rules
 - Working days are Monday to Friday, less the holidays given. No country's holidays are built in.
 - January 31 to February 28, 2027 is one month, because January 31 + 1 month is February 28.
   Likewise February 29, 2028 to February 28, 2029 is one year.
 - Only one date of a measure may be unknown.
+- In a long backward answer, a day that's pulled back anywhere in a working keeps it in, even among
+  the steps of a measure's known date, or in its check. No other remark does.
+- Each run of workings that's left out has its own line, even a run of one: `... 1 working left out`.
 - A step of `- 0 days` is shown as `+ 0 days`, and likewise in the other units.
 - Adding 0 working days leaves a date where it is, even on a weekend or a holiday.
 - The row of an `or … working day` step that moved says how many calendar days, later or earlier.
