@@ -296,6 +296,23 @@ fn Office.expect_forward(self, text: Str, work: fn() -> Worked<Text> fails Refus
   })
 }
 
+// Of more than ten workings, those between the first and the last are only counted, unless they
+// say that a day was pulled back.
+fn shortened(workings: [List<Text>]) -> List<Text> {
+  if workings.size <= 10 { return spaced(workings) }
+  last = workings.size - 1
+  var lines = spaced(workings[..1])
+  for run in workings[1..last].chunks_by(says_pulled_back) {
+    counted: List<Text> = ["... {run.size.with_noun("working")} left out", ""]
+    lines.extend(if says_pulled_back(run[0]) { spaced(run) } else { counted })
+  }
+
+  lines + spaced(workings[last..])
+}
+
+fn spaced(workings: [List<Text>]) -> List<Text> { workings.flat_map(lines => lines + [""]) }
+fn says_pulled_back(lines: List<Text>) -> Bool { lines.any(line => line.contains("pulled back")) }
+
 // Tries every start in the range, and lists those for which `work` comes to `wanted`.
 fn backward(
   first: Page,
@@ -303,20 +320,20 @@ fn backward(
   wanted: Str,
   work: fn(Page) -> Worked<Text> fails Refusal,
 ) -> Reply {
-  var lines = List<Text>(), found = List<Text>(), start = first.moved(-1)
+  var workings = List<List<Text>>(), found = List<Text>(), start = first.moved(-1)
   while start != last {
     start = start.moved(1)
     worked = work(start) catch Refusal(_) { continue }
     if worked.value == wanted {
-      lines.extend(worked.lines + [""])
+      workings.push(worked.lines)
       found.push(start.named())
     }
   }
 
   count = if found.is_empty() { "no start" } else { found.size.with_noun("start") }
   verb = if found.size < 2 { "gives" } else { "give" }
-  lines.push("Answer: {count} from {first.iso()} to {last.iso()} {verb} {wanted}")
-  Worked { lines: lines + found, value: found.size > 0 }
+  heading = "Answer: {count} from {first.iso()} to {last.iso()} {verb} {wanted}"
+  Worked { lines: shortened(workings) + [heading] + found, value: found.size > 0 }
 }
 
 fn named(worked: Worked<Page>) -> Worked<Text> {
@@ -472,6 +489,17 @@ test "moving off any run of days off matches the model, even at the calendar's e
       }
     }
   }
+}
+
+test "long answers match the model, wherever a day is pulled back" {
+  kind = each(Kind.all)
+  pulled: Turns = [:add(1, :months), :end_of(:quarter)]
+  plain: Turns = []
+
+  // The offsets 30 and 90 are January 31 and March 31.
+  from: (Offset, Turns) = (each(20, 30), each(plain, pulled))
+  to: (Offset, Turns) = (each(70, 90), each(plain, pulled))
+  Case { kind, from, to, holidays: [], range: (0, 130), nudge: 0 }.compare(first_of(2028, 1))
 }
 
 // What follows "Answer: " in the reply to `text`.

@@ -3,6 +3,7 @@ import time { Date }
 import unicode
 import ./answer { Answer, Conclusion, Measurement, OffCalendar, Outcome, Trail, Working }
 import ./days
+import ./excerpts { Excerpt }
 import ./steps { Move, Step }
 import ./workdays { Calendar }
 
@@ -12,13 +13,17 @@ type Row = List<Text>
 const weekday_names = ["Mon", "Tue", "Wed", "Thu", "Fri", "Sat", "Sun"]
 
 pub fn answer_text(reply: Answer, calendar: Calendar) -> Text {
-  // Every working is printed, in order, and then the conclusion.
+  // The workings that were chosen are printed, in order, and then the conclusion.
   claim result
-    == reply.workings.flat_map(working => working_text(working, calendar).bytes)
+    == excerpts.choose(reply.workings)
+        .flat_map(shown => excerpt_text(shown, reply.workings, calendar).bytes)
       + conclusion_text(reply.conclusion).bytes
 
   var text = ""
-  for working in reply.workings { text.add(working_text(working, calendar)) }
+  for shown in excerpts.choose(reply.workings) {
+    text.add(excerpt_text(shown, reply.workings, calendar))
+  }
+
   text.add(conclusion_text(reply.conclusion))
   text
 }
@@ -63,6 +68,16 @@ fn listed(starts: [Date]) -> Text {
   for start in starts { text.add("  {dated(start)}\n") }
   text
 }
+
+fn excerpt_text(shown: Excerpt, workings: [Working], calendar: Calendar) -> Text {
+  left_out_text(shown.left_out) + working_text(workings[shown.at], calendar)
+}
+
+fn left_out_text(count: Size) -> Text {
+  if count == 0 { "" } else { "... {count.with_noun("working")} left out\n\n" }
+}
+
+expect left_out_text(1094) == "... 1,094 workings left out\n\n"
 
 fn working_text(working: Working, calendar: Calendar) -> Text {
   claim result.trim_suffix("\n") == unicode.format_table(working_rows(working, calendar), [])

@@ -34,9 +34,16 @@ expect_answer '1 start from 0000-01-01 to 9999-12-31 gives 2,608,875 working day
 "$PROGRAM" 'months from 9999-12-31 to 0000-01-01' > out
 expect_answer '-119,999 whole months'
 
-# A whole year of starts fits, and each has its own working of all those steps.
+# A whole year of starts fits, and only the first and the last show all those steps.
 "$PROGRAM" --holidays "$holidays" "? in 0000..9999 end of year $steps = 2027-12-31" > out
 expect_answer '365 starts from 0000-01-01 to 9999-12-31 give Fri 2027-12-31'
+grep -qxF '... 363 workings left out' out
+[ "$(grep -c '^start' out)" = 2 ]
+
+# The same, but every start has a day pulled back, so none of the workings is left out.
+"$PROGRAM" --holidays "$holidays" "? in 0000..9999 end of year $steps + 6 months = 2028-06-30" > out
+expect_answer '365 starts from 0000-01-01 to 9999-12-31 give Fri 2028-06-30'
+[ "$(grep -c 'pulled back' out)" = 365 ]
 
 schedule=$(awk 'BEGIN { for (i = 0; i < 2000; i++) printf " end of fiscal year + 1 year or previous working day" }')
 "$PROGRAM" --holidays "$holidays" --fiscal-year-end 6 "years from 2027-01-01 to ? in 0000..9999 $schedule = 2000" > out
