@@ -70,10 +70,14 @@ fn listed(starts: [Date]) -> Text {
 }
 
 fn excerpt_text(shown: Excerpt, workings: [Working], calendar: Calendar) -> Text {
+  claim result == left_out_text(shown.left_out) + working_text(workings[shown.at], calendar)
+
   left_out_text(shown.left_out) + working_text(workings[shown.at], calendar)
 }
 
 fn left_out_text(count: Size) -> Text {
+  claim result.is_empty() == (count == 0)
+
   if count == 0 { "" } else { "... {count.with_noun("working")} left out\n\n" }
 }
 
@@ -95,9 +99,12 @@ fn working_rows(working: Working, calendar: Calendar) -> List<Row> {
         + if measured.check is some(check) { trail_rows("check", check, calendar) } else { [] }
   }
 
+  claim if says_pulled_back(result) { excerpts.has_pull_back(working) }
+
   match working {
     :trail(trail) => trail_rows("start", trail, calendar)
     :measurement(measured) => {
+      prove not says_pulled_back([measure_row(measured, calendar)])
       var rows = trail_rows("from", measured.from, calendar)
       rows.append(trail_rows("to", measured.to, calendar))
       rows.push(measure_row(measured, calendar))
@@ -128,6 +135,7 @@ fn trail_rows(label: Str, trail: Trail, calendar: Calendar) -> List<Row> {
   // The start has a row, and then each step has one, in order.
   claim result.size == 1 + trail.moves.size and result[0] == [label, dated(trail.start)]
   claim every at, move in trail.moves { result[1 + at] == move_row(move, calendar) }
+  claim if says_pulled_back(result) { trail.moves.any(move => move.is_pulled_back()) }
 
   var rows: List<Row> = [[label, dated(trail.start)]]
   for move in trail.moves { rows.push(move_row(move, calendar)) }
@@ -217,4 +225,16 @@ fn dated(date: Date) -> Text {
   claim result.size == 14 and Date.parse(result.bytes[4..]) == date
 
   "{weekday_names[date.weekday() - 1]} {date}"
+}
+
+spec fn says_pulled_back(rows: [Row]) -> Bool {
+  rows.any(row => row.size > 2 and row[2].starts_with("pulled back"))
+}
+
+// Shortening never hides a row that says "pulled back", whichever part of a working it's in.
+pub proof fn no_pull_back_is_hidden(workings: [Working], at: Size, calendar: Calendar) {
+  require at < workings.size
+  claim if says_pulled_back(working_rows(workings[at], calendar)) {
+    excerpts.choose(workings).any(shown => shown.at == at)
+  }
 }
