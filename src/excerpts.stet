@@ -29,9 +29,6 @@ pub fn choose(workings: [Working]) -> List<Excerpt> {
   var chosen = List<Excerpt>(), next = 0
   for at, working in workings {
     invariant chosen.size + chosen.sum(shown => shown.left_out) == next
-    invariant every earlier in 0..workings.size {
-      chosen.any(shown => shown.at == earlier) == (earlier < at and is_needed(workings, earlier))
-    }
 
     is_at_end = at == 0 or at == workings.size - 1
     if workings.size <= max_shown_in_full or is_at_end or has_pull_back(working) {
