@@ -99,7 +99,8 @@ fn working_rows(working: Working, calendar: Calendar) -> List<Row> {
         + if measured.check is some(check) { trail_rows("check", check, calendar) } else { [] }
   }
 
-  claim if says_pulled_back(result) { excerpts.has_pull_back(working) }
+  // What keeps a working in a long answer is just what its reader would see.
+  claim says_pulled_back(result) == excerpts.has_pull_back(working)
 
   match working {
     :trail(trail) => trail_rows("start", trail, calendar)
@@ -135,7 +136,7 @@ fn trail_rows(label: Str, trail: Trail, calendar: Calendar) -> List<Row> {
   // The start has a row, and then each step has one, in order.
   claim result.size == 1 + trail.moves.size and result[0] == [label, dated(trail.start)]
   claim every at, move in trail.moves { result[1 + at] == move_row(move, calendar) }
-  claim if says_pulled_back(result) { trail.moves.any(move => move.is_pulled_back()) }
+  claim says_pulled_back(result) == trail.moves.any(move => move.is_pulled_back())
 
   var rows: List<Row> = [[label, dated(trail.start)]]
   for move in trail.moves { rows.push(move_row(move, calendar)) }
