@@ -44,6 +44,34 @@ Build it with `stet build -o datecalc`. Put an expression in quotes, to keep the
 
     Answer: Mon 2035-07-02
 
+When more than ten starts in your range fit, the workings between the first and the last are left
+out, and a line in their place says how many. A working in which a day is pulled back is always
+shown, so an answer may have several such lines, or none. Every start is still listed.
+
+    $ ./datecalc '? in 2027-03-21..2027-04-30 end of month + 30 days = 2027-04-30'
+    start           Sun 2027-03-21
+      end of month  Wed 2027-03-31
+      + 30 days     Fri 2027-04-30
+
+    ... 9 workings left out
+
+    start           Wed 2027-03-31
+      end of month  Wed 2027-03-31
+      + 30 days     Fri 2027-04-30
+
+    Answer: 11 starts from 2027-03-21 to 2027-04-30 give Fri 2027-04-30
+      Sun 2027-03-21
+      Mon 2027-03-22
+      Tue 2027-03-23
+      Wed 2027-03-24
+      Thu 2027-03-25
+      Fri 2027-03-26
+      Sat 2027-03-27
+      Sun 2027-03-28
+      Mon 2027-03-29
+      Tue 2027-03-30
+      Wed 2027-03-31
+
 ## Expressions
 Dates are written YYYY-MM-DD, from 0000-01-01 to 9999-12-31. Any steps may follow a starting date,
 and they apply from left to right.
@@ -93,7 +121,12 @@ question, and for every date, range, list of steps and list of holidays:
   answer if there's such a step and no option, if the option was given twice, or if its value isn't
   a number from 1 to 12.
 - A backward answer lists every date in the range that gives the result, and no other. It lists each
-  once, earliest first, with its own working. It says "no start" exactly when none fits.
+  once, earliest first. It says "no start" exactly when none fits.
+- If ten starts or fewer fit, each one's working is shown. Otherwise it's exactly the first, the last
+  and those with a row that says "pulled back". They come earliest first, and each is the one that
+  its start gets going forward.
+- Each run of workings that's left out is counted where it would have stood, and those counts and the
+  workings that are shown add up to the number of starts. Putting a count into words is only tested.
 - Steps apply in written order, and each does what the table above says. The working has a row for
   the start and then one for each step, in order, with the date that it reached.
 - A step's row says "pulled back" exactly when it moves by months or years into a month that lacks
@@ -128,8 +161,9 @@ These are only tested:
   same after `=`.
 - **The rest of the wording**: how a step, a count, a weekday and a list of holidays are written, what
   follows "pulled back", the days and the "later" or "earlier" that follow "moved", the count, range
-  and result in a backward answer's "Answer:" line, the messages for mistakes, the help, and laying
-  the rows out as a table. The proofs about what's printed assume that this code returns.
+  and result in a backward answer's "Answer:" line, the "left out" line, the messages for mistakes,
+  the help, and laying the rows out as a table. The proofs about what's printed assume that this code,
+  and the choosing of the workings, returns.
 
 For the wording, whole answers are compared, line for line, with a model that goes a day or a month
 at a time and tries every start. Its questions fall around a leap day, a century's end with and without
