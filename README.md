@@ -113,57 +113,68 @@ The exit code is 0 for an answer, 1 if no start fits, 2 for a mistake or a step 
 calendar, and 3 if the output couldn't be written.
 
 ## What's proved, and what's tested
-The proofs don't cover how text is read as a date or an expression. These hold for every kind of
-question, and for every date, range, list of steps and list of holidays:
-- There's no answer unless at least one date was read from each `--holidays`, and no date that was
-  read from one counts as a working day.
-- Every fiscal step that was read has the month that was read from `--fiscal-year-end`. There's no
-  answer if there's such a step and no option, if the option was given twice, or if its value isn't
-  a number from 1 to 12.
-- A backward answer lists every date in the range that gives the result, and no other. It lists each
-  once, earliest first. It says "no start" exactly when none fits.
-- If ten starts or fewer fit, each one's working is shown. Otherwise it's exactly the first, the last
-  and those with a row that says "pulled back". They come earliest first, and each is the one that
-  its start gets going forward.
-- Each run of workings that's left out is counted where it would have stood, and those counts and the
-  workings that are shown add up to the number of starts. Putting a count into words is only tested.
+The proofs cover the work between reading what you typed and wording the answer. Reading and wording
+are only tested, as the last part says. So a rule below is about the question and the holidays as they
+were read, and about which dates, counts and rows go into the answer, and not how they're spelled out.
+
+These are proved for every kind of question, and for every date, range, list of steps and list of
+holidays.
+
+**Steps**
 - Steps apply in written order, and each does what the table above says. The working has a row for
   the start and then one for each step, in order, with the date that it reached.
 - A step's row says "pulled back" exactly when it moves by months or years into a month that lacks
   its day. That includes the check under a measure in months or years.
-- An `or … working day` step always ends on a working day, never moves one, and never passes one. It
-  only leaves the calendar if there's no working day in that direction. Its row has a remark exactly
-  when it moved, and the holidays that are found for it are exactly those on weekdays along the way,
-  including the date that it moved from, earliest first.
 - An `end of` step gives the earliest end of that period on or after the date, and only leaves the
   calendar if there's none. Its row has no remark.
+- An `or … working day` step always ends on a working day, never moves one, and never passes one. It
+  only leaves the calendar if there's no working day in that direction. Its row has a remark exactly
+  when it moved.
+- Every fiscal step uses the month from `--fiscal-year-end`.
+
+**Working days and measures**
+- No date from any `--holidays` counts as a working day.
 - Adding or measuring working days counts exactly the weekdays that aren't holidays, even from or
   to a day off. A step of one or more lands on a working day.
-- The holidays that are found for a step or a measure in working days are exactly those on weekdays
-  along the way, each once and in order. With the days counted, they make up all of those weekdays.
-- Measuring from a date to where one step of days, working days, months or years landed gives that
-  step's count. A measure in months or years is the most that fit between the two dates.
-- A question that was understood is refused exactly when the steps from a date that it gives leave
-  the calendar. The date and the step that are found for the refusal do leave it, at the end that's
-  found, and if both dates of a measure leave, it's the first. Putting that into words is only tested.
-- Working out an answer never panics.
-- The command writes the answer to the question that it read, and exits with 0, 1 or 3 as above. If
-  it refuses the expression, the holidays or the fiscal year's end, it writes no answer and exits
-  with 2.
-- It exits with 3 exactly when its output couldn't be written, whether that's an answer or the help.
+- The list of skipped holidays has exactly those on weekdays along the way, each once, earliest
+  first. So a count of working days and its skipped holidays add up to the weekdays passed. For an
+  `or … working day` step, the way includes the date that it moved from.
+- If you add days, working days, months or years, and measure from where you started, you get the
+  same number back. A measure in months or years is the most that fit between the two dates.
 
-These are only tested:
-- **Reading** the command line, the expression and the holidays, and so the rule that a mistake is
-  refused. Generated questions and files of holidays have to read back as they were written, and
-  each month has to be accepted as the fiscal year's end. Tests also drop, add and replace each word
-  of eight expressions, and try dates that don't exist. A bad entry in a generated list of holidays
-  has to be quoted whole and alone, and the printed answer to a generated measure has to mean the
-  same after `=`.
-- **The rest of the wording**: how a step, a count, a weekday and a list of holidays are written, what
-  follows "pulled back", the days and the "later" or "earlier" that follow "moved", the count, range
-  and result in a backward answer's "Answer:" line, the "left out" line, the messages for mistakes,
-  the help, and laying the rows out as a table. The proofs about what's printed assume that this code,
-  and the choosing of the workings, returns.
+**Backward answers**
+- A backward answer lists every date in the range that gives the result, and no other. It lists each
+  once, earliest first. It says "no start" exactly when none fits.
+- If ten starts or fewer fit, all their workings are shown. If more do, just the first, the last and
+  those that say "pulled back" are shown. They come earliest first, and each is the one that its
+  start gets going forward.
+- Workings that are left out are counted where they would have stood. Those counts and the workings
+  that are shown add up to the number of starts.
+
+**Refusals and exit codes**
+- There's no answer if a `--holidays` has no date in it.
+- There's no answer if `--fiscal-year-end` is given twice, isn't a number from 1 to 12, or is missing
+  when a step needs it.
+- A question that was understood is refused exactly when the steps from a known date leave the
+  calendar. The refusal picks the right date, the right step and the right end of the calendar. If
+  both dates of a measure leave it, it picks the first.
+- If the expression, the holidays or the fiscal year's end is refused, the command writes no answer
+  and exits with 2. Otherwise it writes the answer, and exits with 0, or with 1 if no start fits.
+- It exits with 3 instead exactly when the answer, or the help, couldn't be written.
+- Working out the dates and counts never crashes. That isn't proved of reading, or of shortening and
+  wording the answer, so the rules about what's printed assume that those finish.
+
+**Only tested**
+- **Reading** the command line, the expression and the holidays. That includes accepting all that's
+  valid, missing no step or holiday, and refusing a mistake. Generated questions and files of holidays
+  have to read back as they were written, and each month has to be accepted as the fiscal year's end.
+  Tests also drop, add and replace each word of eight expressions, and try dates that don't exist.
+  A bad entry in a generated list of holidays has to be quoted whole and alone, and the printed answer
+  to a generated measure has to mean the same after `=`.
+- **Wording**, which is how these are written out: each step, weekday and list of holidays; every
+  count, including the number and sign of a measure's answer; what follows "pulled back" or "moved";
+  the "left out" line; a backward answer's "Answer:" line; every refusal's message; the help; and the
+  table's layout.
 
 For the wording, whole answers are compared, line for line, with a model that goes a day or a month
 at a time and tries every start. Its questions fall around a leap day, a century's end with and without
