@@ -1,5 +1,5 @@
 // Puts an answer into words.
-import time { Date }
+import time { Date, Day }
 import unicode
 import ./answer { Answer, Conclusion, Measurement, OffCalendar, Outcome, Trail, Working }
 import ./days
@@ -7,8 +7,13 @@ import ./excerpts { Excerpt }
 import ./steps { Move, Step }
 import ./workdays { Calendar }
 
-// A line of the working. It has a label, a date or an amount, and perhaps a remark.
-type Row = List<Text>
+// A line of the working. Its value is a date or an amount.
+data Row { label: Text, value: Text, remarks: List<Remark> = [] }
+
+type Remark =
+  | pulled_back(from_day: Day, to: Date)
+  | moved(distance: Int)  // This is in calendar days, and is negative if it moved earlier.
+  | skips(holidays: List<Date>)
 
 const weekday_names = ["Mon", "Tue", "Wed", "Thu", "Fri", "Sat", "Sun"]
 
@@ -84,9 +89,17 @@ fn left_out_text(count: Size) -> Text {
 expect left_out_text(1094) == "... 1,094 workings left out\n\n"
 
 fn working_text(working: Working, calendar: Calendar) -> Text {
-  claim result.trim_suffix("\n") == unicode.format_table(working_rows(working, calendar), [])
+  claim result.trim_suffix("\n") == table_text(working_rows(working, calendar))
 
-  "{unicode.format_table(working_rows(working, calendar), [])}\n"
+  "{table_text(working_rows(working, calendar))}\n"
+}
+
+fn table_text(rows: [Row]) -> Text { unicode.format_table(rows.map(row => row.cells()), []) }
+
+// A row's remarks share its last cell.
+fn Row.cells(self) -> List<Text> {
+  if @remarks.is_empty() { return [@label, @value] }
+  [@label, @value, @remarks.map(remark => remark_text(remark)).join("; ")]
 }
 
 fn working_rows(working: Working, calendar: Calendar) -> List<Row> {
@@ -105,7 +118,6 @@ fn working_rows(working: Working, calendar: Calendar) -> List<Row> {
   match working {
     :trail(trail) => trail_rows("start", trail, calendar)
     :measurement(measured) => {
-      prove not says_pulled_back([measure_row(measured, calendar)])
       var rows = trail_rows("from", measured.from, calendar)
       rows.append(trail_rows("to", measured.to, calendar))
       rows.push(measure_row(measured, calendar))
@@ -116,17 +128,17 @@ fn working_rows(working: Working, calendar: Calendar) -> List<Row> {
 }
 
 fn measure_row(measured: Measurement, calendar: Calendar) -> Row {
-  claim result.size >= 2 and result[1] == outcome_text(:amount(measured.count, measured.unit))
-  claim result[2..]
+  claim result.value == outcome_text(:amount(measured.count, measured.unit))
+  claim result.remarks
     == if measured.unit is :working_days {
       holiday_remark(measured.from.end, measured.to.end, calendar)
     } else {
       []
     }
 
-  var row: Row = ["measure", outcome_text(:amount(measured.count, measured.unit))]
+  var row = Row { label: "measure", value: outcome_text(:amount(measured.count, measured.unit)) }
   if measured.unit is :working_days {
-    row.append(holiday_remark(measured.from.end, measured.to.end, calendar))
+    row.remarks = holiday_remark(measured.from.end, measured.to.end, calendar)
   }
 
   row
@@ -134,73 +146,74 @@ fn measure_row(measured: Measurement, calendar: Calendar) -> Row {
 
 fn trail_rows(label: Str, trail: Trail, calendar: Calendar) -> List<Row> {
   // The start has a row, and then each step has one, in order.
-  claim result.size == 1 + trail.moves.size and result[0] == [label, dated(trail.start)]
+  claim result.size == 1 + trail.moves.size
+    and result[0] == Row { label, value: dated(trail.start) }
   claim every at, move in trail.moves { result[1 + at] == move_row(move, calendar) }
   claim says_pulled_back(result) == trail.moves.any(move => move.is_pulled_back())
 
-  var rows: List<Row> = [[label, dated(trail.start)]]
+  var rows: List<Row> = [Row { label, value: dated(trail.start) }]
   for move in trail.moves { rows.push(move_row(move, calendar)) }
   rows
 }
 
 fn move_row(move: Move, calendar: Calendar) -> Row {
-  claim result.size >= 2
-    and result[0].ends_with(step_text(move.step))
-    and result[1] == dated(move.to)
-  claim (result.size > 2 and result[2].starts_with("pulled back")) == move.is_pulled_back()
+  claim result.label.ends_with(step_text(move.step)) and result.value == dated(move.to)
+  claim result.is_pulled_back() == move.is_pulled_back()
   claim if move.step is :add(_, :working_days) {
-    result[2..] == holiday_remark(move.from, move.to, calendar)
+    result.remarks == holiday_remark(move.from, move.to, calendar)
   }
 
-  claim if move.step is :end_of(_) { result.size == 2 }
+  claim if move.step is :end_of(_) { result.remarks.is_empty() }
   claim if move.step is :or_working_day(_) {
-    result[2..] == if move.to == move.from { [] } else { [moved_text(move, calendar)] }
+    result.remarks == moved_remark(move) + holiday_remark(move.to, move.from, calendar)
   }
 
-  var row: Row = ["  {step_text(move.step)}", dated(move.to)]
-  if move.is_pulled_back() { row.push(pull_back_text(move)) }
-  if move.step is :add(_, :working_days) {
-    row.append(holiday_remark(move.from, move.to, calendar))
+  remarks: List<Remark> = match move.step {
+    :add(_, :working_days) => holiday_remark(move.from, move.to, calendar)
+
+    // The dates are swapped so that the one that it moved from is named too, if it's a holiday.
+    :or_working_day(_) => moved_remark(move) + holiday_remark(move.to, move.from, calendar)
+    else => if move.is_pulled_back() { [:pulled_back(move.from.day, move.to)] } else { [] }
   }
 
-  if move.step is :or_working_day(_) and move.to != move.from {
-    row.push(moved_text(move, calendar))
-  }
-
-  row
+  Row { label: "  {step_text(move.step)}", value: dated(move.to), remarks }
 }
 
-// Says how far a date moved off a day off, and names the holidays on the way.
-fn moved_text(move: Move, calendar: Calendar) -> Text {
-  claim result.starts_with("moved")
-  claim result.ends_with(comma_separated(calendar.holidays_passed(move.to, move.from)))
+// The remark that says how far a date moved off a day off, or no remark if it stayed.
+fn moved_remark(move: Move) -> List<Remark> {
+  claim result.is_empty() == (move.to == move.from)
 
-  distance = time.days_between(move.from, move.to)
-  moved = "moved {distance.abs().with_noun("day")} {if distance < 0 { "earlier" } else { "later" }}"
-
-  // The dates are swapped so that the one that it moved from is named too, if it's a holiday.
-  if holiday_remark(move.to, move.from, calendar) is [skips] { "{moved}; {skips}" } else { moved }
+  if move.to == move.from { [] } else { [:moved(time.days_between(move.from, move.to))] }
 }
 
-// The cell that names the holidays between two dates, or no cell if there are none.
-fn holiday_remark(from: Date, to: Date, calendar: Calendar) -> List<Text> {
+// The remark that names the holidays between two dates, or no remark if there are none.
+fn holiday_remark(from: Date, to: Date, calendar: Calendar) -> List<Remark> {
   claim result.is_empty() == calendar.holidays_passed(from, to).is_empty()
-  claim every cell in result {
-    cell.starts_with("skips")
-      and cell.ends_with(comma_separated(calendar.holidays_passed(from, to)))
-  }
+  claim every remark in result { remark == :skips(calendar.holidays_passed(from, to)) }
 
   passed = calendar.holidays_passed(from, to)
-  if passed.is_empty() { return [] }
-  ["skips {passed.size.with_noun("holiday")}: {comma_separated(passed)}"]
+  if passed.is_empty() { [] } else { [:skips(passed)] }
+}
+
+fn remark_text(remark: Remark) -> Text {
+  claim result.starts_with("pulled back") == (remark is :pulled_back(..))
+  claim if remark is :moved(_) { result.starts_with("moved") }
+  claim if remark is :skips(holidays) {
+    result.starts_with("skips") and result.ends_with(comma_separated(holidays))
+  }
+
+  match remark {
+    :pulled_back(from_day, to) => {
+      month = "{time.month_names[to.month - 1]} {to.year.zero_pad(4)}"
+      "pulled back from day {from_day}: {month} has only {to.day} days"
+    }
+    :moved(distance) =>
+      "moved {distance.abs().with_noun("day")} {if distance < 0 { "earlier" } else { "later" }}"
+    :skips(holidays) => "skips {holidays.size.with_noun("holiday")}: {comma_separated(holidays)}"
+  }
 }
 
 fn comma_separated(dates: [Date]) -> Text { dates.map(date => "{date}").join(", ") }
-
-fn pull_back_text(move: Move) -> Text {
-  month = "{time.month_names[move.to.month - 1]} {move.to.year.zero_pad(4)}"
-  "pulled back from day {move.from.day}: {month} has only {move.to.day} days"
-}
 
 fn step_text(step: Step) -> Text {
   match step {
@@ -228,9 +241,8 @@ fn dated(date: Date) -> Text {
   "{weekday_names[date.weekday() - 1]} {date}"
 }
 
-spec fn says_pulled_back(rows: [Row]) -> Bool {
-  rows.any(row => row.size > 2 and row[2].starts_with("pulled back"))
-}
+spec fn Row.is_pulled_back(self) -> Bool { @remarks.any(remark => remark is :pulled_back(..)) }
+spec fn says_pulled_back(rows: [Row]) -> Bool { rows.any(row => row.is_pulled_back()) }
 
 // Shortening never hides a row that says "pulled back", whichever part of a working it's in.
 pub proof fn no_pull_back_is_hidden(workings: [Working], at: Size, calendar: Calendar) {
