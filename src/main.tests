@@ -168,6 +168,49 @@ test "the holidays may all fall on weekends" with scenarios {
   )
 }
 
+test "a count that runs into a year with no holidays says so" with scenarios {
+  expect_output(
+    "--holidays 2027-12-24,2027-12-27 '2027-12-23 + 10 working days'",
+    """
+      start                Thu 2027-12-23
+        + 10 working days  Mon 2028-01-10  skips 2 holidays: 2027-12-24, 2027-12-27; no holidays given for 2028
+
+      Answer: Mon 2028-01-10
+      """,
+  )
+}
+
+test "a weekend holiday covers its year, and days that aren't counted need none" with scenarios {
+  expect_output(
+    "--holidays 2027-12-25 'working days from 2026-12-31 to 2028-01-02'",
+    """
+      from     Thu 2026-12-31
+      to       Sun 2028-01-02
+      measure  261 working days
+
+      Answer: 261 working days
+      """,
+  )
+}
+
+test "each row names its own earliest year with no holidays, after its other remarks"
+    with scenarios {
+  expect_output(
+    "--holidays 2027-03-26 --fiscal-year-end 6 'working days from 2027-08-15 end of fiscal year + 7 years or next working day to 2026-12-31 or previous working day'",
+    """
+      from                       Sun 2027-08-15
+        end of fiscal year       Fri 2028-06-30
+        + 7 years                Sat 2035-06-30
+        or next working day      Mon 2035-07-02       moved 2 days later; no holidays given for 2035
+      to                         Thu 2026-12-31
+        or previous working day  Thu 2026-12-31       no holidays given for 2026
+      measure                    -2,216 working days  skips 1 holiday: 2027-03-26; no holidays given for 2026
+
+      Answer: -2,216 working days
+      """,
+  )
+}
+
 test "a measure shows the steps of both dates, and the holidays between them" with scenarios {
   expect_output(
     "--holidays 2027-01-01 'working days from 2026-12-01 end of month to 2027-01-08'",
