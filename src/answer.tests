@@ -129,6 +129,24 @@ fn Turn.label(self) -> Text {
 
 fn written(turns: [Turn]) -> Text { turns.map(turn => turn.label()).join(" ") }
 
+// Joins the remarks that a row has, with the space that comes before them.
+fn remarked(remarks: [Text]) -> Text {
+  made = remarks.filter(remark => not remark.is_empty())
+  if made.is_empty() { "" } else { " {made.join("; ")}" }
+}
+
+fn skips_remark(skipped: [Text]) -> Text {
+  if skipped.is_empty() { return "" }
+  "skips {skipped.size.with_noun("holiday")}: {skipped.sorted().join(", ")}"
+}
+
+// `taken` has the days that a row takes as working days.
+fn Office.year_remark(self, taken: [Page]) -> Text {
+  if @holidays.is_empty() { return "" }
+  unlisted = taken.map(page => page.year).filter(year => @holidays.all(page => page.year != year))
+  if unlisted.min() is some(year) { "no holidays given for {year.zero_pad(4)}" } else { "" }
+}
+
 // Walks in one direction until `is_done`, which is told how many working days have been counted.
 fn Office.pace(
   self,
@@ -136,23 +154,22 @@ fn Office.pace(
   direction: Int,
   is_done: fn(Page, Int) -> Bool,
 ) -> (Page, Int, Text) {
-  var page = from, counted = 0, skipped = List<Text>()
-  while not is_done(page, counted) {
+  var page = from, taken = List<Page>(), skipped = List<Text>()
+  while not is_done(page, direction * taken.size) {
     page = page.moved(direction)
     if page.weekday >= 5 { continue }
-    if @holidays.has(page) { skipped.push(page.iso()) } else { counted += direction }
+    if @holidays.has(page) { skipped.push(page.iso()) } else { taken.push(page) }
   }
 
-  remark = " skips {skipped.size.with_noun("holiday")}: {skipped.sorted().join(", ")}"
-  (page, counted, if skipped.is_empty() { "" } else { remark })
+  (page, direction * taken.size, remarked([skips_remark(skipped), @year_remark(taken)]))
 }
 
 fn Office.add(self, from: Page, count: Int, kind: Kind) -> Worked<Page> {
   (to, remark) = match kind {
     :days => (from.moved(count), "")
     :working_days => {
-      (page, _, skips) = @pace(from, count.sign(), (_, counted) => counted == count)
-      (page, skips)
+      (page, _, remarks) = @pace(from, count.sign(), (_, counted) => counted == count)
+      (page, remarks)
     }
     :months | :years => {
       page = from.plus_months(kind.in_months(count))
@@ -191,13 +208,9 @@ fn Office.move_off(self, from: Page, turn: Turn) -> Worked<Page> {
     distance += 1
   }
 
-  var line = "{turn.label()} {page.named()}"
-  if distance > 0 { line.add(" moved {Kind.days.counted(distance)} {way}") }
-  if not skipped.is_empty() {
-    line.add("; skips {skipped.size.with_noun("holiday")}: {skipped.sorted().join(", ")}")
-  }
-
-  Worked { lines: [line], value: page }
+  moved: Text = if distance > 0 { "moved {Kind.days.counted(distance)} {way}" } else { "" }
+  remarks = remarked([moved, skips_remark(skipped), @year_remark([page])])
+  Worked { lines: ["{turn.label()} {page.named()}{remarks}"], value: page }
 }
 
 fn Office.follow(self, label: Str, start: Page, turns: [Turn]) -> Worked<Page> {
@@ -230,9 +243,9 @@ fn Office.measure(self, kind: Kind, first: Worked<Page>, second: Worked<Page>) -
   match kind {
     :days => { count = days_from(from, to) }
     :working_days => {
-      (_, counted, skips) = @pace(from, direction, (page, _) => page == to)
+      (_, counted, remarks) = @pace(from, direction, (page, _) => page == to)
       count = counted
-      remark = skips
+      remark = remarks
     }
     :months | :years => {
       loop {
@@ -488,6 +501,42 @@ test "moving off any run of days off matches the model, even at the calendar's e
         }.compare_dates(origin)
       }
     }
+  }
+}
+
+test "working days across a new year match the model, whichever years have holidays" {
+  // Between them, these years begin on every day of the week. The offset 7 is January 1.
+  origin = first_of(each(2027, 2028, 2029, 2030, 2031, 2032, 2034), 1).moved(-7)
+  holidays = each<List<Offset>>([0], [6], [7], [14], [6, 7], [5, 6], [7, 8])
+  turns: List<Turn> =
+    [:or_next, :or_previous] + List.filled_by(5, at => Turn.add(at - 2, :working_days))
+  for from in 3..=10 {
+    case = Case {
+      kind: :working_days,
+      from: (from, []),
+      to: (0, []),
+      holidays,
+      range: (3, 10),
+      nudge: 0,
+    }
+
+    for turn in turns { Case { ..case, from: (from, [turn]) }.compare_dates(origin) }
+    for to in 3..=10 { Case { ..case, to: (to, []) }.compare_measures(origin) }
+  }
+}
+
+test "a measure over several years matches the model, whichever of them have holidays" {
+  // The year 0005 ends on a Saturday, and 0011 begins on one, so they may have no day that's
+  // counted.
+  (early, late) = (first_of(6, 1).moved(each(-3, -2)), first_of(11, 1).moved(each(1, 2, 3)))
+  (from, to) = each((early, late), (late, early))
+  for listed in 0..128 {
+    years = [5, 6, 7, 8, 9, 10, 11].filter(year => ((listed >> (year - 5)) & 1) == 1)
+    office = Office { holidays: years.map(year => first_of(year, 7)), year_end: 6 }
+    office.expect_forward("working days from {from.iso()} to {to.iso()}", () => {
+      (first, second) = (office.follow("from", from, []), office.follow("to", to, []))
+      Kind.working_days.named(office.measure(:working_days, first, second))
+    })
   }
 }
 
