@@ -30,6 +30,8 @@ each different pull-back once?
 15. The workings that are shown come earliest first, and each is exactly the one that its start gets
     going forward.
 16. The workings that are shown and those that are counted as left out add up to the number of starts.
+17. If I gave holidays, no row takes a day as a working day in a year for which I gave none, without
+    saying so. No other row says so.
 
 ## Other rules
 - Working days are Monday to Friday, less the holidays given. No country's holidays are built in.
@@ -43,6 +45,7 @@ each different pull-back once?
 - Adding 0 working days leaves a date where it is, even on a weekend or a holiday.
 - The row of an `or … working day` step that moved says how many calendar days, later or earlier.
   It then names the weekday holidays passed, including the date that it moved from, earliest first.
+- A step or a measure of 0 working days counts no day, so it never says `no holidays given`.
 - An `end of` step has no remark, and ignores weekends and holidays.
 - `--fiscal-year-end` is one or two digits, so `06` is June, but `006`, `+6` and `June` are refused.
   A bad value is refused even if no step uses it, and so is a second one, even if it's the same.

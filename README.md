@@ -109,6 +109,19 @@ leap year. The option affects only the two fiscal steps, and they're refused wit
 or an empty file. Leave the option out if there are no holidays. If several files are joined into one
 value, a missing one can't be noticed, so give each file its own `--holidays`.
 
+If you gave `--holidays`, a row says so when it takes a day as a working day in a year for which you
+gave none. That means a day that a working-day step or measure counts, or the one that an
+`or … working day` step ends on. If there are several such years, it names the earliest.
+
+    $ ./datecalc --holidays 2027-12-24,2027-12-27 '2027-12-23 + 10 working days'
+    start                Thu 2027-12-23
+      + 10 working days  Mon 2028-01-10  skips 2 holidays: 2027-12-24, 2027-12-27; no holidays given for 2028
+
+    Answer: Mon 2028-01-10
+
+One holiday in a year is enough, even on a weekend, so **a year that's only partly listed isn't
+noticed.**
+
 The exit code is 0 for an answer, 1 if no start fits, 2 for a mistake or a step that leaves the
 calendar, and 3 if the output couldn't be written.
 

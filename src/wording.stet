@@ -1,5 +1,5 @@
 // Puts an answer into words.
-import time { Date, Day }
+import time { Date, Day, Year }
 import unicode
 import ./answer { Answer, Conclusion, Measurement, OffCalendar, Outcome, Trail, Working }
 import ./days
@@ -14,6 +14,7 @@ type Remark =
   | pulled_back(from_day: Day, to: Date)
   | moved(distance: Int)  // This is in calendar days, and is negative if it moved earlier.
   | skips(holidays: List<Date>)
+  | no_holidays_given(Year)
 
 const weekday_names = ["Mon", "Tue", "Wed", "Thu", "Fri", "Sat", "Sun"]
 
@@ -131,14 +132,14 @@ fn measure_row(measured: Measurement, calendar: Calendar) -> Row {
   claim result.value == outcome_text(:amount(measured.count, measured.unit))
   claim result.remarks
     == if measured.unit is :working_days {
-      holiday_remark(measured.from.end, measured.to.end, calendar)
+      count_remarks(measured.from.end, measured.to.end, calendar)
     } else {
       []
     }
 
   var row = Row { label: "measure", value: outcome_text(:amount(measured.count, measured.unit)) }
   if measured.unit is :working_days {
-    row.remarks = holiday_remark(measured.from.end, measured.to.end, calendar)
+    row.remarks = count_remarks(measured.from.end, measured.to.end, calendar)
   }
 
   row
@@ -160,23 +161,38 @@ fn move_row(move: Move, calendar: Calendar) -> Row {
   claim result.label.ends_with(step_text(move.step)) and result.value == dated(move.to)
   claim result.is_pulled_back() == move.is_pulled_back()
   claim if move.step is :add(_, :working_days) {
-    result.remarks == holiday_remark(move.from, move.to, calendar)
+    result.remarks == count_remarks(move.from, move.to, calendar)
   }
 
   claim if move.step is :end_of(_) { result.remarks.is_empty() }
   claim if move.step is :or_working_day(_) {
-    result.remarks == moved_remark(move) + holiday_remark(move.to, move.from, calendar)
+    result.remarks
+      == moved_remark(move)
+        + holiday_remark(move.to, move.from, calendar)
+        + year_remark(calendar.first_assumed(move.to, move.to))
   }
 
   remarks: List<Remark> = match move.step {
-    :add(_, :working_days) => holiday_remark(move.from, move.to, calendar)
+    :add(_, :working_days) => count_remarks(move.from, move.to, calendar)
 
     // The dates are swapped so that the one that it moved from is named too, if it's a holiday.
-    :or_working_day(_) => moved_remark(move) + holiday_remark(move.to, move.from, calendar)
+    :or_working_day(_) => moved_remark(move)
+      + holiday_remark(move.to, move.from, calendar)
+      + year_remark(calendar.first_assumed(move.to, move.to))
     else => if move.is_pulled_back() { [:pulled_back(move.from.day, move.to)] } else { [] }
   }
 
   Row { label: "  {step_text(move.step)}", value: dated(move.to), remarks }
+}
+
+// The remarks on a count of working days, whether it's a step or a measure.
+fn count_remarks(from: Date, to: Date, calendar: Calendar) -> List<Remark> {
+  holiday_remark(from, to, calendar) + year_remark(calendar.first_assumed_passed(from, to))
+}
+
+// The remark that names the year of a day that was assumed to be a working day, if one was.
+fn year_remark(assumed: Date?) -> List<Remark> {
+  if assumed is some(date) { [:no_holidays_given(date.year)] } else { [] }
 }
 
 // The remark that says how far a date moved off a day off, or no remark if it stayed.
@@ -210,6 +226,7 @@ fn remark_text(remark: Remark) -> Text {
     :moved(distance) =>
       "moved {distance.abs().with_noun("day")} {if distance < 0 { "earlier" } else { "later" }}"
     :skips(holidays) => "skips {holidays.size.with_noun("holiday")}: {comma_separated(holidays)}"
+    :no_holidays_given(year) => "no holidays given for {year.zero_pad(4)}"
   }
 }
 

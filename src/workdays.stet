@@ -1,13 +1,16 @@
 // Which days are working days, and counting by them without visiting each one.
-import time { Date, DayNumber }
+import time { Date, DayNumber, Year }
 import ./days { first_day, last_day }
 
-// Working days are Monday to Friday, less the holidays. A holiday on a weekend changes nothing, so
-// it isn't kept.
-pub type Calendar { holidays: List<DayNumber> = [] }
+// Working days are Monday to Friday, less the holidays. A holiday on a weekend changes no count, so
+// it isn't kept. If any holidays were given, `unlisted_years` has the years for which none was.
+pub type Calendar { holidays: List<DayNumber> = [], unlisted_years: List<Year> = [] }
   claim every day in @holidays { is_weekday(day) }
   claim every i in 0..@holidays.size {
     every j in 0..i { @holidays[j] < @holidays[i] }
+  }
+  claim every i in 0..@unlisted_years.size {
+    every j in 0..i { @unlisted_years[j] < @unlisted_years[i] }
   }
 
 // Which way to move off a day off.
@@ -20,6 +23,11 @@ spec fn is_weekday(day: Int) -> Bool { (day + monday_offset) % 7 < 5 }
 
 pub spec fn Calendar.is_working(self, day: Int) -> Bool {
   is_weekday(day) and not @holidays.any(holiday => holiday == day)
+}
+
+// Whether this is taken as a working day, in a year that's missing from the holidays.
+pub spec fn Calendar.is_assumed(self, date: Date) -> Bool {
+  @is_working(time.epoch_day(date)) and @unlisted_years.has(date.year)
 }
 
 // The number of working days up to and including `day`, counted one at a time.
@@ -43,10 +51,39 @@ pub fn Calendar.new(holidays: [Date]) -> Calendar {
     result.is_working(date.day_number()) == (date.weekday() <= 5 and not holidays.has(date))
   }
 
+  claim every date: Date {
+    result.is_assumed(date)
+      == (date.weekday() <= 5
+        and not holidays.is_empty()
+        and every holiday in holidays { holiday.year != date.year })
+  }
+
   var kept = holidays.filter(date => date.weekday() <= 5).map(date => date.day_number())
   kept.sort()
   kept.dedup()
-  Calendar { holidays: kept }
+  Calendar {
+    holidays: kept,
+    unlisted_years: if holidays.is_empty() { [] } else { years_without(holidays) },
+  }
+}
+
+// The years of the calendar that hold none of these dates, earliest first.
+fn years_without(dates: [Date]) -> List<Year> {
+  claim every year: Year {
+    result.has(year) == every date in dates { date.year != year }
+  }
+
+  claim every i in 0..result.size {
+    every j in 0..i { result[j] < result[i] }
+  }
+
+  listed = Set.of(dates.map(date => date.year))
+  var years = List<Year>()
+  for year in days.first_date.year..=days.last_date.year {
+    if not listed.has(year) { years.push(year) }
+  }
+
+  years
 }
 
 // Returns the date `count` working days later, or earlier if `count` is negative. The date itself
@@ -155,6 +192,44 @@ pub fn Calendar.holidays_passed(self, from: Date, to: Date) -> List<Date> {
   proof counts_a_prefix(@holidays, first - 1, low)
   proof counts_a_prefix(@holidays, until - 1, high)
   passed.map(day => Date.from_day_number(day))
+}
+
+// Returns the earliest working day from `first` to `last` that's in a year with no holidays given.
+pub fn Calendar.first_assumed(self, first: Date, last: Date) -> Date? {
+  claim if result is some(found) { first <= found <= last and @is_assumed(found) }
+  claim every date: Date {
+    if first <= date <= last and @is_assumed(date) { result is some(found) and found <= date }
+  }
+
+  // Only the years at the two ends can lack a working day in range, so this loop is short.
+  low = @unlisted_years.partition_point(year => year < first.year)
+  for year in @unlisted_years[low..] {
+    if year > last.year { return none }
+    from = if year == first.year { first } else { Date { year, month: 1, day: 1 } }
+    found = try @nearest_working_day(from, :next)
+    if found.year == year and found <= last { return found }
+  }
+
+  none
+}
+
+// The same, among the days that are counted on the way from `from` to `to`, in either direction. As
+// in the count, `to` is included and `from` isn't.
+pub fn Calendar.first_assumed_passed(self, from: Date, to: Date) -> Date? {
+  claim if result is some(found) { is_passed(found, from, to) and @is_assumed(found) }
+  claim every date: Date {
+    if is_passed(date, from, to) and @is_assumed(date) { result is some(found) and found <= date }
+  }
+
+  if from <= to {
+    @first_assumed(try from.plus_days(1), to)
+  } else {
+    @first_assumed(to, try from.plus_days(-1))
+  }
+}
+
+pub spec fn is_passed(date: Date, from: Date, to: Date) -> Bool {
+  from < date <= to or to <= date < from
 }
 
 fn Calendar.count_through(self, day: Int) -> Size {

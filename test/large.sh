@@ -59,3 +59,17 @@ closed=$(awk 'BEGIN {
 "$PROGRAM" --holidays "$closed" '2000-01-01 or next working day' > out
 expect_answer 'Tue 2030-01-01'
 grep -qF 'moved 10,958 days later; skips 7,826 holidays: 2000-01-03, ' out
+
+# Every year but the last has a holiday, on a weekend so that no row lists it. Each step crosses
+# nearly all of them, and only those that go forward reach 9999.
+weekends=$(awk 'BEGIN {
+  for (y = 0; y < 9999; y++) {
+    printf "%04d-01-%02d,", y, 1 + (7 - past % 7) % 7
+    past += 365 + (y % 4 == 0 && (y % 100 != 0 || y % 400 == 0))
+  }
+}')
+across=$(awk 'BEGIN { for (i = 0; i < 2000; i++) printf " + 2608874 working days - 1 year - 2608613 working days" }')
+"$PROGRAM" --holidays "$weekends" "0000-01-03 $across" > out
+expect_answer 'Mon 0000-01-03'
+[ "$(grep -c 'no holidays given for 9999$' out)" = 2000 ]
+[ "$(grep -c 'holiday' out)" = 2000 ]
