@@ -710,6 +710,25 @@ test "the help lists every step" with scenarios {
   })
 }
 
+test "a weekend holiday isn't moved, and the help says so" with scenarios {
+  expect_output(
+    "--holidays 2027-12-25,2027-12-26 '2027-11-25 + 30 days or next working day'",
+    """
+      start                  Thu 2027-11-25
+        + 30 days            Sat 2027-12-25
+        or next working day  Mon 2027-12-27  moved 2 days later
+
+      Answer: Mon 2027-12-27
+      """,
+  )
+
+  scenarios.run(main, autostart: false, () => {
+    help = run_command("--help").stdout
+    expect help.contains("A holiday on a weekend isn't moved")
+    expect help.contains("list the days that the office is really closed")
+  })
+}
+
 test "the help says that only --holidays can be repeated" with scenarios {
   scenarios.run(main, autostart: false, () => {
     help = run_command("--help").stdout
