@@ -49,7 +49,7 @@ each different pull-back once?
 - An `end of` step has no remark, and ignores weekends and holidays.
 - `--fiscal-year-end` is one or two digits, so `06` is June, but `006`, `+6` and `June` are refused.
   A bad value is refused even if no step uses it, and so is a second one, even if it's the same.
-- A holiday on a weekend isn't moved to a weekday, and the working doesn't name it.
+- The working doesn't name a holiday that's on a weekend.
 - Among the holidays, a byte-order mark counts as a space, since spreadsheets begin files with one.
 - Each `--holidays` is a list of its own. It may end with a comma, but not begin with one.
 - A mistake among the holidays quotes the first bad entry, from its start to the next comma, space or

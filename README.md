@@ -109,6 +109,10 @@ leap year. The option affects only the two fiscal steps, and they're refused wit
 or an empty file. Leave the option out if there are no holidays. If several files are joined into one
 value, a missing one can't be noticed, so give each file its own `--holidays`.
 
+**A holiday on a weekend isn't moved, so list the days that the office is really closed.** Christmas
+and Boxing Day 2027 are a Saturday and a Sunday. With `--holidays 2027-12-25,2027-12-26`, Monday the
+27th is still a working day. If you close on the 27th and 28th instead, list those.
+
 If you gave `--holidays`, a row says so when it takes a day as a working day in a year for which you
 gave none. That means a day that a working-day step or measure counts, or the one that an
 `or … working day` step ends on. If there are several such years, it names the earliest.

@@ -23,6 +23,8 @@ import ./workdays { Calendar }
 //   or next working day, or previous working day
 //
 // A measure is in days, working days, months or years.
+//
+// A holiday on a weekend isn't moved, so list the days that the office is really closed.
 data Options {
   words: Words,
   holidays: List<Text>,  // days off besides Saturday and Sunday, separated by commas or spaces
