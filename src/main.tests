@@ -672,7 +672,7 @@ test "a measure to an unknown date is shortened" with scenarios {
   )
 }
 
-test "a working with a day that's pulled back is never left out" with scenarios {
+test "the only working with a day that's pulled back isn't left out" with scenarios {
   expect_listing(
     "'? in 2027-03-20..2027-04-02 + 1 month end of quarter = 2027-06-30'",
     """
@@ -696,6 +696,112 @@ test "a working with a day that's pulled back is never left out" with scenarios 
       """,
     first: "2027-03-20",
     last: "2027-04-02",
+  )
+}
+
+test "a pull-back that every start shares doesn't keep them all in" with scenarios {
+  expect_listing(
+    "'? in 2027-01-01..2027-12-31 end of quarter + 1 month = 2027-04-30'",
+    """
+      start             Fri 2027-01-01
+        end of quarter  Wed 2027-03-31
+        + 1 month       Fri 2027-04-30  pulled back from day 31: April 2027 has only 30 days
+
+      ... 88 workings left out
+
+      start             Wed 2027-03-31
+        end of quarter  Wed 2027-03-31
+        + 1 month       Fri 2027-04-30  pulled back from day 31: April 2027 has only 30 days
+
+      Answer: 90 starts from 2027-01-01 to 2027-12-31 give Fri 2027-04-30
+      """,
+    first: "2027-01-01",
+    last: "2027-03-31",
+  )
+}
+
+test "a second pull-back is shown by the first start that has it" with scenarios {
+  expect_listing(
+    "'? in 2027-01-01..2027-12-31 end of month + 1 month end of quarter = 2027-06-30'",
+    """
+      start             Mon 2027-03-01
+        end of month    Wed 2027-03-31
+        + 1 month       Fri 2027-04-30  pulled back from day 31: April 2027 has only 30 days
+        end of quarter  Wed 2027-06-30
+
+      ... 60 workings left out
+
+      start             Sat 2027-05-01
+        end of month    Mon 2027-05-31
+        + 1 month       Wed 2027-06-30  pulled back from day 31: June 2027 has only 30 days
+        end of quarter  Wed 2027-06-30
+
+      ... 29 workings left out
+
+      start             Mon 2027-05-31
+        end of month    Mon 2027-05-31
+        + 1 month       Wed 2027-06-30  pulled back from day 31: June 2027 has only 30 days
+        end of quarter  Wed 2027-06-30
+
+      Answer: 92 starts from 2027-01-01 to 2027-12-31 give Wed 2027-06-30
+      """,
+    first: "2027-03-01",
+    last: "2027-05-31",
+  )
+}
+
+test "pull-backs from different days to the same date are each shown" with scenarios {
+  expect_listing(
+    "'? in 2027-01-01..2027-12-31 + 1 month end of month = 2027-02-28'",
+    """
+      start           Fri 2027-01-01
+        + 1 month     Mon 2027-02-01
+        end of month  Sun 2027-02-28
+
+      ... 27 workings left out
+
+      start           Fri 2027-01-29
+        + 1 month     Sun 2027-02-28  pulled back from day 29: February 2027 has only 28 days
+        end of month  Sun 2027-02-28
+
+      start           Sat 2027-01-30
+        + 1 month     Sun 2027-02-28  pulled back from day 30: February 2027 has only 28 days
+        end of month  Sun 2027-02-28
+
+      start           Sun 2027-01-31
+        + 1 month     Sun 2027-02-28  pulled back from day 31: February 2027 has only 28 days
+        end of month  Sun 2027-02-28
+
+      Answer: 31 starts from 2027-01-01 to 2027-12-31 give Sun 2027-02-28
+      """,
+    first: "2027-01-01",
+    last: "2027-01-31",
+  )
+}
+
+test "a pull-back that every check repeats doesn't keep them all in" with scenarios {
+  expect_listing(
+    "'months from 2027-01-31 to ? in 2027-01-01..2027-12-31 = 1 whole month'",
+    """
+      from         Sun 2027-01-31
+      to           Sun 2027-02-28
+      measure      1 whole month
+      check        Sun 2027-01-31
+        + 1 month  Sun 2027-02-28  pulled back from day 31: February 2027 has only 28 days
+
+      ... 29 workings left out
+
+      from         Sun 2027-01-31
+      to           Tue 2027-03-30
+      measure      1 whole month
+      check        Sun 2027-01-31
+        + 1 month  Sun 2027-02-28  pulled back from day 31: February 2027 has only 28 days
+        + 30 days  Tue 2027-03-30
+
+      Answer: 31 starts from 2027-01-01 to 2027-12-31 give 1 whole month
+      """,
+    first: "2027-02-28",
+    last: "2027-03-30",
   )
 }
 
