@@ -310,21 +310,30 @@ fn Office.expect_forward(self, text: Str, work: fn() -> Worked<Text> fails Refus
 }
 
 // Of more than ten workings, those between the first and the last are only counted, unless they
-// say that a day was pulled back.
+// say that a day was pulled back, in a line that no earlier working has in that place.
 fn shortened(workings: [List<Text>]) -> List<Text> {
-  if workings.size <= 10 { return spaced(workings) }
-  last = workings.size - 1
-  var lines = spaced(workings[..1])
-  for run in workings[1..last].chunks_by(says_pulled_back) {
-    counted: List<Text> = ["... {run.size.with_noun("working")} left out", ""]
-    lines.extend(if says_pulled_back(run[0]) { spaced(run) } else { counted })
+  var lines = List<Text>(), left_out = 0
+  for at, working in workings {
+    is_new = List.filled_by(working.size, row => row).any(row => {
+      working[row].contains("pulled back")
+        and workings[..at].all(earlier => earlier.get(row) != working[row])
+    })
+
+    if workings.size > 10 and 0 < at < workings.size - 1 and not is_new {
+      left_out += 1
+      continue
+    }
+
+    if left_out > 0 {
+      lines.extend(["... {left_out.with_noun("working")} left out", ""])
+    }
+
+    lines.extend(working + [""])
+    left_out = 0
   }
 
-  lines + spaced(workings[last..])
+  lines
 }
-
-fn spaced(workings: [List<Text>]) -> List<Text> { workings.flat_map(lines => lines + [""]) }
-fn says_pulled_back(lines: List<Text>) -> Bool { lines.any(line => line.contains("pulled back")) }
 
 // Tries every start in the range, and lists those for which `work` comes to `wanted`.
 fn backward(
@@ -549,6 +558,21 @@ test "long answers match the model, wherever a day is pulled back" {
   from: (Offset, Turns) = (each(20, 30), each(plain, pulled))
   to: (Offset, Turns) = (each(70, 90), each(plain, pulled))
   Case { kind, from, to, holidays: [], range: (0, 130), nudge: 0 }.compare(first_of(2028, 1))
+}
+
+test "long answers match the model when the same pull-back comes in several rows" {
+  // These steps bring a quarter of starts together, at a date that some of them were pulled back
+  // from.
+  there: List<Turn> = [:add(each(1, -1, 13), :months), :end_of(:quarter)]
+  again: List<Turn> = [:add(-3, :months), :end_of(:month), :add(1, :months)]
+  turns = there + again
+  office = Office { holidays: [], year_end: 6 }
+  first = first_of(2027, 1)
+  last = first_of(2028, 1)
+  due = office.follow("start", first_of(2027, each(1, 3, 5, 8)), turns).value
+  office.expect_reply("? in {first.iso()}..{last.iso()} {written(turns)} = {due.iso()}", () => {
+    backward(first, last, due.named(), page => named(office.follow("start", page, turns)))
+  })
 }
 
 // What follows "Answer: " in the reply to `text`.
