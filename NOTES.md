@@ -1,19 +1,14 @@
 # Notes
 
 ## Open questions about the spec
-May a long backward answer leave out a working in which a day is pulled back? The ticket "Shorten a
-long backward answer" shows just the first and the last, but SPEC.md and rule 4 say that the working
-shows it whenever a day is pulled back. The ticket doesn't name that rule, so the rule stands, and
-every such working is shown. So if every start is pulled back, as in
-`? in 2027 end of year + 6 months = 2028-06-30`, nothing is left out. Would it be enough to show
-each different pull-back once?
+None.
 
 ## Rules that must always hold
 1. A backward answer leaves out no date in my range that gives my result, and says so if none does.
 2. Every start that's listed is in my range, is listed once, and gives my result when run forward.
 3. Steps apply in the order that I wrote them, and each is shown.
-4. Whenever a short month pulls a day back, the working says so, going forward or backward. Such a
-   working is never left out of a long answer.
+4. Whenever a short month pulls a day back, the working says so, going forward or backward. Every
+   different pull-back, among all the starts that fit, appears in a working that's shown.
 5. Counting working days never counts, or lands on, a weekend or a holiday, and skips no other day.
 6. Measuring agrees with adding: if I add some days, working days, months or years, and measure from
    where I started, I get the same number back.
@@ -38,8 +33,6 @@ each different pull-back once?
 - January 31 to February 28, 2027 is one month, because January 31 + 1 month is February 28.
   Likewise February 29, 2028 to February 28, 2029 is one year.
 - Only one date of a measure may be unknown.
-- In a long backward answer, a day that's pulled back anywhere in a working keeps it in, even among
-  the steps of a measure's known date, or in its check. No other remark does.
 - Each run of workings that's left out has its own line, even a run of one: `... 1 working left out`.
 - A step of `- 0 days` is shown as `+ 0 days`, and likewise in the other units.
 - Adding 0 working days leaves a date where it is, even on a weekend or a holiday.

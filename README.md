@@ -45,8 +45,10 @@ Build it with `stet build -o datecalc`. Put an expression in quotes, to keep the
     Answer: Mon 2035-07-02
 
 When more than ten starts in your range fit, the workings between the first and the last are left
-out, and a line in their place says how many. A working in which a day is pulled back is always
-shown, so an answer may have several such lines, or none. Every start is still listed.
+out, and a line in their place says how many. A working is kept in if it has a pull-back that no
+earlier start's working has, so an answer may have several such lines. Two pull-backs are the same
+when they're in the same row, from the same day to the same date. That includes the rows of a
+measure's known date and of its check. No other remark keeps a working in. Every start is still listed.
 
     $ ./datecalc '? in 2027-03-21..2027-04-30 end of month + 30 days = 2027-04-30'
     start           Sun 2027-03-21

@@ -1,5 +1,7 @@
 // Chooses which of an answer's workings are shown, so that a long backward answer is shortened.
+import time { Date, Day }
 import ./answer { Trail, Working }
+import ./steps { Move }
 
 const max_shown_in_full = 10
 
@@ -7,9 +9,15 @@ const max_shown_in_full = 10
 // working is always shown, so none is left out after it.
 pub data Excerpt { at: Size, left_out: Size }
 
-// Ten or fewer are all shown. Of more, it's the first, the last and any with a day pulled back.
+// A day that a short month pulled back, in one row of a working. The first row is 0.
+pub data PullBack { row: Int, from_day: Day, to: Date }
+
+// Ten or fewer are all shown. Of more, it's the first, the last and any with a new pull-back.
 spec fn is_needed(workings: [Working], at: Int) -> Bool {
-  workings.size <= 10 or at == 0 or at == workings.size - 1 or has_pull_back(workings[at])
+  workings.size <= 10 or at == 0 or at == workings.size - 1 or any pull_back: PullBack {
+    has_pull_back(workings[at], pull_back)
+      and every earlier in 0..at { not has_pull_back(workings[earlier], pull_back) }
+  }
 }
 
 pub fn choose(workings: [Working]) -> List<Excerpt> {
@@ -26,27 +34,89 @@ pub fn choose(workings: [Working]) -> List<Excerpt> {
   // No working goes missing without being counted.
   claim result.size + result.sum(shown => shown.left_out) == workings.size
 
-  var chosen = List<Excerpt>(), next = 0
+  // Every different pull-back is in a working that's shown.
+  claim every at in 0..workings.size {
+    every pull_back: PullBack {
+      if has_pull_back(workings[at], pull_back) {
+        result.any(shown => has_pull_back(workings[shown.at], pull_back))
+      }
+    }
+  }
+
+  var chosen = List<Excerpt>(), next = 0, seen = Set<PullBack>()
   for at, working in workings {
     invariant chosen.size + chosen.sum(shown => shown.left_out) == next
 
+    found = pull_backs(working)
+    is_new = found.any(pull_back => not seen.has(pull_back))
     is_at_end = at == 0 or at == workings.size - 1
-    if workings.size <= max_shown_in_full or is_at_end or has_pull_back(working) {
+    if workings.size <= max_shown_in_full or is_at_end or is_new {
       chosen.push(Excerpt { at, left_out: at - next })
       next = at + 1
+      seen.extend(found)
     }
   }
 
   chosen
 }
 
-pub fn has_pull_back(working: Working) -> Bool {
+fn pull_backs(working: Working) -> List<PullBack> {
+  claim every pull_back: PullBack { result.has(pull_back) == has_pull_back(working, pull_back) }
+
   match working {
-    :trail(trail) => pulls_back(trail)
-    :measurement(measured) => pulls_back(measured.from)
-      or pulls_back(measured.to)
-      or (measured.check is some(check) and pulls_back(check))
+    :trail(trail) => pull_backs_below(0, trail)
+    :measurement(measured) => {
+      to_row = 1 + measured.from.moves.size
+      check_row = to_row + 1 + measured.to.moves.size + 1  // The measure's own row comes before it.
+      var found = pull_backs_below(0, measured.from) + pull_backs_below(to_row, measured.to)
+      if measured.check is some(check) { found.append(pull_backs_below(check_row, check)) }
+      found
+    }
   }
 }
 
-fn pulls_back(trail: Trail) -> Bool { trail.moves.any(move => move.is_pulled_back()) }
+// The pull-backs of a trail whose start is in `start_row`.
+fn pull_backs_below(start_row: Int, trail: Trail) -> List<PullBack> {
+  claim every pull_back: PullBack {
+    result.has(pull_back) == pull_back.is_of(move_below(start_row, trail, pull_back.row))
+  }
+
+  var found = List<PullBack>()
+  for at, move in trail.moves {
+    if move.is_pulled_back() {
+      found.push(PullBack { row: start_row + 1 + at, from_day: move.from.day, to: move.to })
+    }
+  }
+
+  found
+}
+
+pub spec fn has_pull_back(working: Working, pull_back: PullBack) -> Bool {
+  pull_back.is_of(move_in_row(working, pull_back.row))
+}
+
+spec fn PullBack.is_of(self, taken: Move?) -> Bool {
+  taken is some(move) and move.is_pulled_back() and move.from.day == @from_day and move.to == @to
+}
+
+// The step that a row of the working shows, if it shows one.
+pub spec fn move_in_row(working: Working, row: Int) -> Move? {
+  match working {
+    :trail(trail) => move_below(0, trail, row)
+    :measurement(measured) => {
+      to_row = 1 + measured.from.moves.size
+      measure_row = to_row + 1 + measured.to.moves.size
+      if row < to_row { return move_below(0, measured.from, row) }
+      if row < measure_row { return move_below(to_row, measured.to, row) }
+      move_below(measure_row + 1, try measured.check, row)
+    }
+  }
+}
+
+spec fn move_below(start_row: Int, trail: Trail, row: Int) -> Move? {
+  if start_row < row <= start_row + trail.moves.size {
+    trail.moves[row - start_row - 1]
+  } else {
+    none
+  }
+}

@@ -3,7 +3,7 @@ import time { Date, Day, Year }
 import unicode
 import ./answer { Answer, Conclusion, Measurement, OffCalendar, Outcome, Trail, Working }
 import ./days
-import ./excerpts { Excerpt }
+import ./excerpts { Excerpt, PullBack }
 import ./steps { Move, Step }
 import ./workdays { Calendar }
 
@@ -114,7 +114,9 @@ fn working_rows(working: Working, calendar: Calendar) -> List<Row> {
   }
 
   // What keeps a working in a long answer is just what its reader would see.
-  claim says_pulled_back(result) == excerpts.has_pull_back(working)
+  claim every pull_back: PullBack {
+    shows(result, pull_back) == excerpts.has_pull_back(working, pull_back)
+  }
 
   match working {
     :trail(trail) => trail_rows("start", trail, calendar)
@@ -150,7 +152,6 @@ fn trail_rows(label: Str, trail: Trail, calendar: Calendar) -> List<Row> {
   claim result.size == 1 + trail.moves.size
     and result[0] == Row { label, value: dated(trail.start) }
   claim every at, move in trail.moves { result[1 + at] == move_row(move, calendar) }
-  claim says_pulled_back(result) == trail.moves.any(move => move.is_pulled_back())
 
   var rows: List<Row> = [Row { label, value: dated(trail.start) }]
   for move in trail.moves { rows.push(move_row(move, calendar)) }
@@ -159,7 +160,8 @@ fn trail_rows(label: Str, trail: Trail, calendar: Calendar) -> List<Row> {
 
 fn move_row(move: Move, calendar: Calendar) -> Row {
   claim result.label.ends_with(step_text(move.step)) and result.value == dated(move.to)
-  claim result.is_pulled_back() == move.is_pulled_back()
+  claim result.remarks.filter(remark => remark is :pulled_back(..))
+    == if move.is_pulled_back() { [:pulled_back(move.from.day, move.to)] } else { [] }
   claim if move.step is :add(_, :working_days) {
     result.remarks == count_remarks(move.from, move.to, calendar)
   }
@@ -258,13 +260,22 @@ fn dated(date: Date) -> Text {
   "{weekday_names[date.weekday() - 1]} {date}"
 }
 
-spec fn Row.is_pulled_back(self) -> Bool { @remarks.any(remark => remark is :pulled_back(..)) }
-spec fn says_pulled_back(rows: [Row]) -> Bool { rows.any(row => row.is_pulled_back()) }
+// Whether the row in that place says "pulled back", from that day and to that date.
+spec fn shows(rows: [Row], pull_back: PullBack) -> Bool {
+  0 <= pull_back.row < rows.size
+    and rows[pull_back.row].remarks.has(:pulled_back(pull_back.from_day, pull_back.to))
+}
 
-// Shortening never hides a row that says "pulled back", whichever part of a working it's in.
-pub proof fn no_pull_back_is_hidden(workings: [Working], at: Size, calendar: Calendar) {
+// Whatever pull-back any start's working shows, a working that's printed shows it too.
+pub proof fn no_pull_back_is_hidden(
+  workings: [Working],
+  at: Size,
+  pull_back: PullBack,
+  calendar: Calendar,
+) {
   require at < workings.size
-  claim if says_pulled_back(working_rows(workings[at], calendar)) {
-    excerpts.choose(workings).any(shown => shown.at == at)
+  claim if shows(working_rows(workings[at], calendar), pull_back) {
+    excerpts.choose(workings)
+      .any(shown => { shows(working_rows(workings[shown.at], calendar), pull_back) })
   }
 }

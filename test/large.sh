@@ -40,10 +40,17 @@ expect_answer '365 starts from 0000-01-01 to 9999-12-31 give Fri 2027-12-31'
 grep -qxF '... 363 workings left out' out
 [ "$(grep -c '^start' out)" = 2 ]
 
-# The same, but every start has a day pulled back, so none of the workings is left out.
+# The same, but every start has the same day pulled back, which keeps no more of them in.
 "$PROGRAM" --holidays "$holidays" "? in 0000..9999 end of year $steps + 6 months = 2028-06-30" > out
 expect_answer '365 starts from 0000-01-01 to 9999-12-31 give Fri 2028-06-30'
-[ "$(grep -c 'pulled back' out)" = 365 ]
+grep -qxF '... 363 workings left out' out
+[ "$(grep -c 'pulled back' out)" = 2 ]
+
+# Every other step pulls a day back, and each start's working has the same 4,000 pull-backs.
+pulls=$(awk 'BEGIN { for (i = 0; i < 4000; i++) printf " end of year - 1 month" }')
+"$PROGRAM" "? in 0000..9999 $pulls = 2027-11-30" > out
+expect_answer '365 starts from 0000-01-01 to 9999-12-31 give Tue 2027-11-30'
+[ "$(grep -c 'pulled back' out)" = 8000 ]
 
 schedule=$(awk 'BEGIN { for (i = 0; i < 2000; i++) printf " end of fiscal year + 1 year or previous working day" }')
 "$PROGRAM" --holidays "$holidays" --fiscal-year-end 6 "years from 2027-01-01 to ? in 0000..9999 $schedule = 2000" > out
