@@ -211,6 +211,35 @@ test "each row names its own earliest year with no holidays, after its other rem
   )
 }
 
+test "a step of 0 working days says when it stays on a day off" with scenarios {
+  expect_output(
+    "--holidays 2027-03-26 '2027-03-26 + 0 working days + 1 day + 0 working days or next working day + 0 working days'",
+    """
+      start                  Fri 2027-03-26
+        + 0 working days     Fri 2027-03-26  not a working day
+        + 1 day              Sat 2027-03-27
+        + 0 working days     Sat 2027-03-27  not a working day
+        or next working day  Mon 2027-03-29  moved 2 days later
+        + 0 working days     Mon 2027-03-29
+
+      Answer: Mon 2027-03-29
+      """,
+  )
+}
+
+test "a measure of 0 working days has no remark, even on a day off" with scenarios {
+  expect_output(
+    "--holidays 2027-03-26 'working days from 2027-03-26 to 2027-03-27'",
+    """
+      from     Fri 2027-03-26
+      to       Sat 2027-03-27
+      measure  0 working days
+
+      Answer: 0 working days
+      """,
+  )
+}
+
 test "a measure shows the steps of both dates, and the holidays between them" with scenarios {
   expect_output(
     "--holidays 2027-01-01 'working days from 2026-12-01 end of month to 2027-01-08'",
