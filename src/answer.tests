@@ -169,7 +169,8 @@ fn Office.add(self, from: Page, count: Int, kind: Kind) -> Worked<Page> {
     :days => (from.moved(count), "")
     :working_days => {
       (page, _, remarks) = @pace(from, count.sign(), (_, counted) => counted == count)
-      (page, remarks)
+      is_day_off = page.weekday >= 5 or @holidays.has(page)
+      (page, if is_day_off { " not a working day" } else { remarks })
     }
     :months | :years => {
       page = from.plus_months(kind.in_months(count))
