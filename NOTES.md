@@ -27,6 +27,7 @@ None.
 16. The workings that are shown and those that are counted as left out add up to the number of starts.
 17. If I gave holidays, no row takes a day as a working day in a year for which I gave none, without
     saying so. No other row says so.
+18. A step in working days either ends on a working day or says `not a working day`.
 
 ## Other rules
 - Working days are Monday to Friday, less the holidays given. No country's holidays are built in.
@@ -35,7 +36,6 @@ None.
 - Only one date of a measure may be unknown.
 - Each run of workings that's left out has its own line, even a run of one: `... 1 working left out`.
 - A step of `- 0 days` is shown as `+ 0 days`, and likewise in the other units.
-- Adding 0 working days leaves a date where it is, even on a weekend or a holiday.
 - The row of an `or … working day` step that moved says how many calendar days, later or earlier.
   It then names the weekday holidays passed, including the date that it moved from, earliest first.
 - A step or a measure of 0 working days counts no day, so it never says `no holidays given`.

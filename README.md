@@ -83,7 +83,7 @@ and they apply from left to right.
 | `+ 30 days`, `- 30 days` | move by calendar days |
 | `+ 2 months`, `- 2 months` | keep the day of the month, or pull it back to the last day of a month that's too short |
 | `+ 7 years`, `- 7 years` | move by twelve months for each year, in one jump, so February 29, 2028 + 4 years is February 29 |
-| `+ 5 working days`, `- 5 working days` | count Monday to Friday, less holidays. The date that you count from isn't counted |
+| `+ 5 working days`, `- 5 working days` | count Monday to Friday, less holidays. The date that you count from isn't counted. A step of 0 stays where it is, and on a weekend or a holiday says `not a working day` |
 | `or next working day`, `or previous working day` | leave a working day alone, and move any other date to the first working day after it, or before it |
 | `end of month` | jump to the month's last day |
 | `end of quarter` | jump to March 31, June 30, September 30 or December 31 |

@@ -15,6 +15,7 @@ type Remark =
   | moved(distance: Int)  // This is in calendar days, and is negative if it moved earlier.
   | skips(holidays: List<Date>)
   | no_holidays_given(Year)
+  | not_a_working_day
 
 const weekday_names = ["Mon", "Tue", "Wed", "Thu", "Fri", "Sat", "Sun"]
 
@@ -162,8 +163,15 @@ fn move_row(move: Move, calendar: Calendar) -> Row {
   claim result.label.ends_with(step_text(move.step)) and result.value == dated(move.to)
   claim result.remarks.filter(remark => remark is :pulled_back(..))
     == if move.is_pulled_back() { [:pulled_back(move.from.day, move.to)] } else { [] }
-  claim if move.step is :add(_, :working_days) {
-    result.remarks == count_remarks(move.from, move.to, calendar)
+
+  // A step in working days either ends on a working day or says that it doesn't.
+  claim if move.step is :add(_, :working_days)
+      and move.step.apply(move.from, calendar) == :on(move.to) {
+    if calendar.is_working(time.epoch_day(move.to)) {
+      result.remarks == count_remarks(move.from, move.to, calendar)
+    } else {
+      result.remarks == [:not_a_working_day]
+    }
   }
 
   claim if move.step is :end_of(_) { result.remarks.is_empty() }
@@ -175,6 +183,7 @@ fn move_row(move: Move, calendar: Calendar) -> Row {
   }
 
   remarks: List<Remark> = match move.step {
+    :add(0, :working_days) if not calendar.is_working_day(move.to) => [:not_a_working_day]
     :add(_, :working_days) => count_remarks(move.from, move.to, calendar)
 
     // The dates are swapped so that the one that it moved from is named too, if it's a holiday.
@@ -229,6 +238,7 @@ fn remark_text(remark: Remark) -> Text {
       "moved {distance.abs().with_noun("day")} {if distance < 0 { "earlier" } else { "later" }}"
     :skips(holidays) => "skips {holidays.size.with_noun("holiday")}: {comma_separated(holidays)}"
     :no_holidays_given(year) => "no holidays given for {year.zero_pad(4)}"
+    :not_a_working_day => "not a working day"
   }
 }
 

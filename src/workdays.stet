@@ -86,6 +86,13 @@ fn years_without(dates: [Date]) -> List<Year> {
   years
 }
 
+pub fn Calendar.is_working_day(self, date: Date) -> Bool {
+  claim result == @is_working(time.epoch_day(date))
+
+  day = date.day_number()
+  @count_through(day) > @count_through(day - 1)
+}
+
 // Returns the date `count` working days later, or earlier if `count` is negative. The date itself
 // is never counted. Returns none if the calendar ends first.
 pub fn Calendar.plus_working_days(self, date: Date, count: Int) -> Date? {
@@ -138,8 +145,7 @@ pub fn Calendar.nearest_working_day(self, date: Date, direction: Direction) -> D
     }
   }
 
-  day = date.day_number()
-  if @count_through(day) > @count_through(day - 1) { return date }
+  if @is_working_day(date) { return date }
   @plus_working_days(date, if direction is :next { 1 } else { -1 })
 }
 
