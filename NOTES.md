@@ -31,8 +31,6 @@ None.
 
 ## Other rules
 - Working days are Monday to Friday, less the holidays given. No country's holidays are built in.
-- January 31 to February 28, 2027 is one month, because January 31 + 1 month is February 28.
-  Likewise February 29, 2028 to February 28, 2029 is one year.
 - Only one date of a measure may be unknown.
 - Each run of workings that's left out has its own line, even a run of one: `... 1 working left out`.
 - A step of `- 0 days` is shown as `+ 0 days`, and likewise in the other units.
@@ -48,8 +46,6 @@ None.
 - A mistake among the holidays quotes the first bad entry, from its start to the next comma, space or
   line, and a stray comma as `","`. A mistake in the expression quotes the rest of the expression.
 - Words may be in either case, and a unit may be singular or plural whatever its count.
-- A measure back in time isn't always the opposite of the one forward. Friday to Saturday is 0
-  working days, but Saturday to Friday is -1, because Saturday - 1 working day is Friday.
 - A start whose steps leave the years 0000 to 9999 has no result, even if later steps would come
   back. Going forward that's an error, and going backward it's a start that doesn't fit. If it's
   the known date of a backward measure, that's an error too.

@@ -101,6 +101,12 @@ that can be added to A without passing B, and the working shows the days left ov
 answer can follow `=` just as it was printed, as in `= 3 whole months` or `= -1,000 days`. The word
 `whole` is only accepted in the result of a measure in months or years, before that measure's own unit.
 
+**Swapping a measure's dates can change its size,** and not just its sign.
+`months from 2027-01-31 to 2027-02-28` is 1, because January 31 + 1 month is February 28. The other
+way it's 0, because February 28 - 1 month is January 28, which passes January 31. That goes for years
+and working days too. February 29, 2028 to February 28, 2029 is 1 year, but 0 the other way. Friday to
+Saturday is 0 working days, but Saturday to Friday is -1.
+
 An `end of` step goes to the end of the period that holds the date, so a date that's already there
 stays. `--fiscal-year-end` takes a month from 1 to 12, as in `--fiscal-year-end 6` for June, and may
 be given once. A fiscal year can only end on a month's last day, which for February is the 29th in a
