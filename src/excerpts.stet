@@ -14,7 +14,12 @@ pub data PullBack { row: Int, from_day: Day, to: Date }
 
 // Ten or fewer are all shown. Of more, it's the first, the last and any with a new pull-back.
 spec fn is_needed(workings: [Working], at: Int) -> Bool {
-  workings.size <= 10 or at == 0 or at == workings.size - 1 or any pull_back: PullBack {
+  workings.size <= 10 or at == 0 or at == workings.size - 1 or has_new_pull_back(workings, at)
+}
+
+spec fn has_new_pull_back(workings: [Working], at: Int) -> Bool {
+  opaque
+  any pull_back: PullBack {
     has_pull_back(workings[at], pull_back)
       and every earlier in 0..at { not has_pull_back(workings[earlier], pull_back) }
   }
@@ -46,9 +51,25 @@ pub fn choose(workings: [Working]) -> List<Excerpt> {
   var chosen = List<Excerpt>(), next = 0, seen = Set<PullBack>()
   for at, working in workings {
     invariant chosen.size + chosen.sum(shown => shown.left_out) == next
+    invariant next == if chosen.is_empty() { 0 } else { chosen[chosen.size - 1].at + 1 }
+    invariant every shown in chosen { shown.at < at }
+    invariant every done in 0..at {
+      chosen.any(shown => shown.at == done) == is_needed(workings, done)
+    }
+
+    invariant every pull_back: PullBack {
+      seen.has(pull_back) == any done in 0..at { has_pull_back(workings[done], pull_back) }
+    }
+
+    invariant every pull_back: PullBack {
+      if seen.has(pull_back) {
+        chosen.any(shown => has_pull_back(workings[shown.at], pull_back))
+      }
+    }
 
     found = pull_backs(working)
     is_new = found.any(pull_back => not seen.has(pull_back))
+    prove is_new == has_new_pull_back(workings, at)
     is_at_end = at == 0 or at == workings.size - 1
     if workings.size <= max_shown_in_full or is_at_end or is_new {
       chosen.push(Excerpt { at, left_out: at - next })
@@ -92,6 +113,7 @@ fn pull_backs_below(start_row: Int, trail: Trail) -> List<PullBack> {
 }
 
 pub spec fn has_pull_back(working: Working, pull_back: PullBack) -> Bool {
+  opaque
   pull_back.is_of(move_in_row(working, pull_back.row))
 }
 

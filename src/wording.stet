@@ -117,6 +117,13 @@ fn working_rows(working: Working, calendar: Calendar) -> List<Row> {
   // What keeps a working in a long answer is just what its reader would see.
   claim every pull_back: PullBack {
     shows(result, pull_back) == excerpts.has_pull_back(working, pull_back)
+  } by {
+    prove every at, row in result { row.reports_pull_back(excerpts.move_in_row(working, at)) }
+    prove if excerpts.move_in_row(working, pull_back.row) is not none {
+      0 <= pull_back.row < result.size
+    }
+
+    shows_what_it_reports(result, working, pull_back)
   }
 
   match working {
@@ -140,6 +147,21 @@ fn measure_row(measured: Measurement, calendar: Calendar) -> Row {
       []
     }
 
+  // It names a year with no holidays given on the same terms as a step's row does.
+  claim every date: Date {
+    if measure_relies_on(measured, date) and calendar.is_assumed(date) {
+      result.warns_by(date.year)
+    }
+  }
+
+  claim every remark in result.remarks {
+    if remark is :no_holidays_given(year) {
+      any date: Date {
+        measure_relies_on(measured, date) and calendar.is_assumed(date) and date.year == year
+      }
+    }
+  }
+
   var row = Row { label: "measure", value: outcome_text(:amount(measured.count, measured.unit)) }
   if measured.unit is :working_days {
     row.remarks = count_remarks(measured.from.end, measured.to.end, calendar)
@@ -153,6 +175,7 @@ fn trail_rows(label: Str, trail: Trail, calendar: Calendar) -> List<Row> {
   claim result.size == 1 + trail.moves.size
     and result[0] == Row { label, value: dated(trail.start) }
   claim every at, move in trail.moves { result[1 + at] == move_row(move, calendar) }
+  claim every at, move in trail.moves { result[1 + at].reports_pull_back(move) }
 
   var rows: List<Row> = [Row { label, value: dated(trail.start) }]
   for move in trail.moves { rows.push(move_row(move, calendar)) }
@@ -161,8 +184,7 @@ fn trail_rows(label: Str, trail: Trail, calendar: Calendar) -> List<Row> {
 
 fn move_row(move: Move, calendar: Calendar) -> Row {
   claim result.label.ends_with(step_text(move.step)) and result.value == dated(move.to)
-  claim result.remarks.filter(remark => remark is :pulled_back(..))
-    == if move.is_pulled_back() { [:pulled_back(move.from.day, move.to)] } else { [] }
+  claim result.reports_pull_back(move)
 
   // A step in working days either ends on a working day or says that it doesn't.
   claim if move.step is :add(_, :working_days)
@@ -171,6 +193,22 @@ fn move_row(move: Move, calendar: Calendar) -> Row {
       result.remarks == count_remarks(move.from, move.to, calendar)
     } else {
       result.remarks == [:not_a_working_day]
+    }
+  }
+
+  // If it takes a day as a working day in a year with no holidays given, it ends by naming the
+  // earliest such year. Otherwise it names none.
+  claim if move.step.apply(move.from, calendar) == :on(move.to) {
+    every date: Date {
+      if relies_on(move, date) and calendar.is_assumed(date) { result.warns_by(date.year) }
+    }
+  }
+
+  claim every remark in result.remarks {
+    if remark is :no_holidays_given(year) {
+      any date: Date {
+        relies_on(move, date) and calendar.is_assumed(date) and date.year == year
+      }
     }
   }
 
@@ -224,6 +262,11 @@ fn holiday_remark(from: Date, to: Date, calendar: Calendar) -> List<Remark> {
 
 fn remark_text(remark: Remark) -> Text {
   claim result.starts_with("pulled back") == (remark is :pulled_back(..))
+  claim if remark is :not_a_working_day { result == "not a working day" }
+  claim if remark is :no_holidays_given(year) {
+    result == "no holidays given for {year.zero_pad(4)}"
+  }
+
   claim if remark is :moved(_) { result.starts_with("moved") }
   claim if remark is :skips(holidays) {
     result.starts_with("skips") and result.ends_with(comma_separated(holidays))
@@ -270,10 +313,57 @@ fn dated(date: Date) -> Text {
   "{weekday_names[date.weekday() - 1]} {date}"
 }
 
+// Whether this step counts `date`, or ends on it, provided that it's a working day.
+spec fn relies_on(move: Move, date: Date) -> Bool {
+  match move.step {
+    :add(_, :working_days) => workdays.is_passed(date, move.from, move.to)
+    :or_working_day(_) => date == move.to
+    else => false
+  }
+}
+
+spec fn measure_relies_on(measured: Measurement, date: Date) -> Bool {
+  measured.unit is :working_days and workdays.is_passed(date, measured.from.end, measured.to.end)
+}
+
+// Whether this row's last remark is that no holidays were given for this year, or an earlier one.
+spec fn Row.warns_by(self, year: Int) -> Bool {
+  @remarks.last() is some(:no_holidays_given(named)) and named <= year
+}
+
+// Whether this row says "pulled back" just if its step did that, with the right day and date.
+spec fn Row.reports_pull_back(self, taken: Move?) -> Bool {
+  opaque
+  @remarks.filter(remark => remark is :pulled_back(..))
+    == if taken is some(move) and move.is_pulled_back() {
+      [:pulled_back(move.from.day, move.to)]
+    } else {
+      []
+    }
+}
+
 // Whether the row in that place says "pulled back", from that day and to that date.
 spec fn shows(rows: [Row], pull_back: PullBack) -> Bool {
   0 <= pull_back.row < rows.size
     and rows[pull_back.row].remarks.has(:pulled_back(pull_back.from_day, pull_back.to))
+}
+
+proof fn shows_what_it_reports(rows: [Row], working: Working, pull_back: PullBack) {
+  spec taken = excerpts.move_in_row(working, pull_back.row)
+
+  require if 0 <= pull_back.row < rows.size {
+    rows[pull_back.row].reports_pull_back(taken)
+  } else {
+    taken is none
+  }
+
+  claim shows(rows, pull_back) == excerpts.has_pull_back(working, pull_back)
+
+  if 0 <= pull_back.row < rows.size {
+    spec remarks = rows[pull_back.row].remarks
+    spec wanted = Remark.pulled_back(pull_back.from_day, pull_back.to)
+    prove remarks.has(wanted) == remarks.filter(remark => remark is :pulled_back(..)).has(wanted)
+  }
 }
 
 // Whatever pull-back any start's working shows, a working that's printed shows it too.
@@ -284,6 +374,7 @@ pub proof fn no_pull_back_is_hidden(
   calendar: Calendar,
 ) {
   require at < workings.size
+  require every working in workings { working_rows(working, calendar) returns _ }
   claim if shows(working_rows(workings[at], calendar), pull_back) {
     excerpts.choose(workings)
       .any(shown => { shows(working_rows(workings[shown.at], calendar), pull_back) })

@@ -61,6 +61,10 @@ pub fn Calendar.new(holidays: [Date]) -> Calendar {
   var kept = holidays.filter(date => date.weekday() <= 5).map(date => date.day_number())
   kept.sort()
   kept.dedup()
+  prove every date in holidays {
+    if date.weekday() <= 5 { kept.has(date.day_number()) }
+  }
+
   Calendar {
     holidays: kept,
     unlisted_years: if holidays.is_empty() { [] } else { years_without(holidays) },
