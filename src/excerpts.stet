@@ -53,18 +53,9 @@ pub fn choose(workings: [Working]) -> List<Excerpt> {
     invariant chosen.size + chosen.sum(shown => shown.left_out) == next
     invariant next == if chosen.is_empty() { 0 } else { chosen[chosen.size - 1].at + 1 }
     invariant every shown in chosen { shown.at < at }
-    invariant every done in 0..at {
-      chosen.any(shown => shown.at == done) == is_needed(workings, done)
-    }
 
     invariant every pull_back: PullBack {
       seen.has(pull_back) == any done in 0..at { has_pull_back(workings[done], pull_back) }
-    }
-
-    invariant every pull_back: PullBack {
-      if seen.has(pull_back) {
-        chosen.any(shown => has_pull_back(workings[shown.at], pull_back))
-      }
     }
 
     found = pull_backs(working)

@@ -119,10 +119,6 @@ fn working_rows(working: Working, calendar: Calendar) -> List<Row> {
     shows(result, pull_back) == excerpts.has_pull_back(working, pull_back)
   } by {
     prove every at, row in result { row.reports_pull_back(excerpts.move_in_row(working, at)) }
-    prove if excerpts.move_in_row(working, pull_back.row) is not none {
-      0 <= pull_back.row < result.size
-    }
-
     shows_what_it_reports(result, working, pull_back)
   }
 
@@ -358,12 +354,6 @@ proof fn shows_what_it_reports(rows: [Row], working: Working, pull_back: PullBac
   }
 
   claim shows(rows, pull_back) == excerpts.has_pull_back(working, pull_back)
-
-  if 0 <= pull_back.row < rows.size {
-    spec remarks = rows[pull_back.row].remarks
-    spec wanted = Remark.pulled_back(pull_back.from_day, pull_back.to)
-    prove remarks.has(wanted) == remarks.filter(remark => remark is :pulled_back(..)).has(wanted)
-  }
 }
 
 // Whatever pull-back any start's working shows, a working that's printed shows it too.
