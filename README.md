@@ -153,7 +153,7 @@ holidays.
 - An `end of` step gives the earliest end of that period on or after the date, and only leaves the
   calendar if there's none. Its row has no remark.
 - An `or … working day` step always ends on a working day, never moves one, and never passes one. It
-  only leaves the calendar if there's no working day in that direction. Its row has a remark exactly
+  only leaves the calendar if there's no working day in that direction. Its row says "moved" exactly
   when it moved.
 - Every fiscal step uses the month from `--fiscal-year-end`.
 
@@ -161,6 +161,9 @@ holidays.
 - No date from any `--holidays` counts as a working day.
 - Adding or measuring working days counts exactly the weekdays that aren't holidays, even from or
   to a day off. A step of one or more lands on a working day.
+- A step in working days says "not a working day" exactly when it ends on a day off.
+- If you gave holidays, and a step or a measure takes a day as a working day in a year for which you
+  gave none, its row's last remark names the earliest such year. No other row names one.
 - The list of skipped holidays has exactly those on weekdays along the way, each once, earliest
   first. So a count of working days and its skipped holidays add up to the weekdays passed. For an
   `or … working day` step, the way includes the date that it moved from.
@@ -171,8 +174,9 @@ holidays.
 - A backward answer lists every date in the range that gives the result, and no other. It lists each
   once, earliest first. It says "no start" exactly when none fits.
 - If ten starts or fewer fit, all their workings are shown. If more do, just the first, the last and
-  those that say "pulled back" are shown. They come earliest first, and each is the one that its
-  start gets going forward.
+  those with a pull-back that no earlier working has are shown. They come earliest first, and each is
+  the one that its start gets going forward.
+- Every different pull-back, among all the starts that fit, appears in a working that's shown.
 - Workings that are left out are counted where they would have stood. Those counts and the workings
   that are shown add up to the number of starts.
 
@@ -199,9 +203,11 @@ holidays.
 - **Wording**, which is how these are written out: each step, weekday and list of holidays; every
   count, including the number and sign of a measure's answer; what follows "pulled back" or "moved";
   the "left out" line; a backward answer's "Answer:" line; every refusal's message; the help; and the
-  table's layout.
+  table's layout, which includes joining a row's remarks.
 
 For the wording, whole answers are compared, line for line, with a model that goes a day or a month
 at a time and tries every start. Its questions fall around a leap day, a century's end with and without
 one, both ends of the calendar, and months drawn from all of it. Their steps count at most 14, so
-longer counts are compared with one walk through all 10,000 years.
+longer counts are compared with one walk through all 10,000 years. It also counts working days over a
+new year that begins on each day of the week, and over seven years with every choice of which have
+holidays.

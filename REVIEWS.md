@@ -1,4 +1,6 @@
 # Reviews
+The owner has since decided all seven questions below. Items 3 and 5 need no change, and README.md has
+the rules that came of the others.
 
 ## 2027-01-06, at 83d6e02
 No bug was found.
