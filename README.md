@@ -203,7 +203,7 @@ holidays.
 - **Wording**, which is how these are written out: each step, weekday and list of holidays; every
   count, including the number and sign of a measure's answer; what follows "pulled back" or "moved";
   the "left out" line; a backward answer's "Answer:" line; every refusal's message; the help; and the
-  table's layout, which includes joining a row's remarks.
+  table's layout.
 
 For the wording, whole answers are compared, line for line, with a model that goes a day or a month
 at a time and tries every start. Its questions fall around a leap day, a century's end with and without

@@ -96,10 +96,20 @@ fn working_text(working: Working, calendar: Calendar) -> Text {
   "{table_text(working_rows(working, calendar))}\n"
 }
 
-fn table_text(rows: [Row]) -> Text { unicode.format_table(rows.map(row => row.cells()), []) }
+fn table_text(rows: [Row]) -> Text {
+  claim result == unicode.format_table(rows.map(row => row.cells()), [])
+
+  unicode.format_table(rows.map(row => row.cells()), [])
+}
 
 // A row's remarks share its last cell.
 fn Row.cells(self) -> List<Text> {
+  claim result.size == if @remarks.is_empty() { 2 } else { 3 }
+  claim result[0] == @label and result[1] == @value
+  claim if result.size == 3 {
+    result[2] == @remarks.map(remark => remark_text(remark)).join("; ")
+  }
+
   if @remarks.is_empty() { return [@label, @value] }
   [@label, @value, @remarks.map(remark => remark_text(remark)).join("; ")]
 }
@@ -232,17 +242,23 @@ fn move_row(move: Move, calendar: Calendar) -> Row {
 
 // The remarks on a count of working days, whether it's a step or a measure.
 fn count_remarks(from: Date, to: Date, calendar: Calendar) -> List<Remark> {
+  claim result
+    == holiday_remark(from, to, calendar) + year_remark(calendar.first_assumed_passed(from, to))
+
   holiday_remark(from, to, calendar) + year_remark(calendar.first_assumed_passed(from, to))
 }
 
 // The remark that names the year of a day that was assumed to be a working day, if one was.
 fn year_remark(assumed: Date?) -> List<Remark> {
+  claim every remark in result { remark is :no_holidays_given(_) }
+
   if assumed is some(date) { [:no_holidays_given(date.year)] } else { [] }
 }
 
 // The remark that says how far a date moved off a day off, or no remark if it stayed.
 fn moved_remark(move: Move) -> List<Remark> {
   claim result.is_empty() == (move.to == move.from)
+  claim every remark in result { remark is :moved(_) }
 
   if move.to == move.from { [] } else { [:moved(time.days_between(move.from, move.to))] }
 }
