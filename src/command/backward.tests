@@ -50,6 +50,25 @@ test "going backward from a Monday, the starts that met the weekend are listed t
   )
 }
 
+test "nothing says that a start just outside the range fits too" with scenarios {
+  expect_output(
+    "'? in 2027 + 30 days or next working day = 2027-02-01'",
+    """
+      start                  Fri 2027-01-01
+        + 30 days            Sun 2027-01-31
+        or next working day  Mon 2027-02-01  moved 1 day later
+
+      start                  Sat 2027-01-02
+        + 30 days            Mon 2027-02-01
+        or next working day  Mon 2027-02-01
+
+      Answer: 2 starts from 2027-01-01 to 2027-12-31 give Mon 2027-02-01
+        Fri 2027-01-01
+        Sat 2027-01-02
+      """,
+  )
+}
+
 test "seven years from the end of the fiscal year can be solved backward" with scenarios {
   schedule = "end of fiscal year + 7 years or previous working day"
   expect_output(
@@ -98,6 +117,20 @@ test "the second date of a measure can be unknown" with scenarios {
 
       Answer: 1 start from 2027-01-01 to 2027-12-31 gives -1 working day
         Fri 2027-01-08
+      """,
+  )
+}
+
+test "a measure's result may be negative, and group its thousands" with scenarios {
+  expect_output(
+    "'days from ? in 2027..2029-12 to 2027-01-01 = -1,000 days'",
+    """
+      from     Thu 2029-09-27
+      to       Fri 2027-01-01
+      measure  -1,000 days
+
+      Answer: 1 start from 2027-01-01 to 2029-12-31 gives -1,000 days
+        Thu 2029-09-27
       """,
   )
 }

@@ -96,6 +96,19 @@ test "a count that runs into a year with no holidays says so" with scenarios {
   )
 }
 
+test "a count back from a year with no holidays says so, but a count of 0 doesn't" with scenarios {
+  expect_output(
+    "--holidays 2027-12-24,2027-12-25,2027-12-27 '2028-01-04 + 0 working days - 7 working days'",
+    """
+      start               Tue 2028-01-04
+        + 0 working days  Tue 2028-01-04
+        - 7 working days  Wed 2027-12-22  skips 2 holidays: 2027-12-24, 2027-12-27; no holidays given for 2028
+
+      Answer: Wed 2027-12-22
+      """,
+  )
+}
+
 test "a weekend holiday covers its year, and days that aren't counted need none" with scenarios {
   expect_output(
     "--holidays 2027-12-25 'working days from 2026-12-31 to 2028-01-02'",

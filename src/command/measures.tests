@@ -45,6 +45,22 @@ test "a measure in months shows a day that's pulled back, and the days left over
   )
 }
 
+test "going back to a longer month's end can be less than a whole month" with scenarios {
+  expect_output(
+    "'months from 2027-02-28 to 2027-01-31'",
+    """
+      from          Sun 2027-02-28
+      to            Sun 2027-01-31
+      measure       0 whole months
+      check         Sun 2027-02-28
+        + 0 months  Sun 2027-02-28
+        - 28 days   Sun 2027-01-31
+
+      Answer: 0 whole months
+      """,
+  )
+}
+
 test "a measure in years is checked like one in months" with scenarios {
   expect_output(
     "'years from 2028-02-29 to 2035-03-02'",

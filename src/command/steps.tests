@@ -30,6 +30,20 @@ test "an expression may be given as separate words" with scenarios {
   )
 }
 
+test "steps are shown in one spelling, however they were written" with scenarios {
+  expect_output(
+    "'2027-01-31 + 1 Month + 1 MONTHS - 0 days'",
+    """
+      start        Sun 2027-01-31
+        + 1 month  Sun 2027-02-28  pulled back from day 31: February 2027 has only 28 days
+        + 1 month  Sun 2027-03-28
+        + 0 days   Sun 2027-03-28
+
+      Answer: Sun 2027-03-28
+      """,
+  )
+}
+
 test "a cut-off date has no remark, and may be a day off" with scenarios {
   expect_output(
     "--holidays 2028-03-31 '2028-02-29 end of quarter end of year'",
@@ -54,6 +68,19 @@ test "--fiscal-year-end affects only the fiscal steps" with scenarios {
         end of fiscal year     Tue 2028-02-29
 
       Answer: Tue 2028-02-29
+      """,
+  )
+}
+
+test "a year after the end of a fiscal year needn't be the end of one" with scenarios {
+  expect_output(
+    "--fiscal-year-end 2 '2026-03-15 end of fiscal year + 1 year'",
+    """
+      start                 Sun 2026-03-15
+        end of fiscal year  Sun 2027-02-28
+        + 1 year            Mon 2028-02-28
+
+      Answer: Mon 2028-02-28
       """,
   )
 }
