@@ -1,10 +1,8 @@
 #!/bin/sh
-# Searches the whole calendar, with as many steps and holidays as fit in one argument each.
+# Gives the built program, $PROGRAM, its largest questions, both forward and backward: as many steps
+# and holidays as fit in one argument each, and ranges and counts that span the whole calendar.
 set -eu
-
-expect_answer() {
-  grep -qxF -- "Answer: $1" out || { echo "expected '$1', but got: $(grep Answer out)"; exit 1; }
-}
+. "$(dirname "$0")/expect.sh"
 
 # The 1st of every month from 2000 to 2899, which is 10,800 holidays.
 holidays=$(awk 'BEGIN { for (y = 2000; y < 2900; y++) for (m = 1; m <= 12; m++) printf "%d-%02d-01,", y, m }')
@@ -12,50 +10,49 @@ holidays=$(awk 'BEGIN { for (y = 2000; y < 2900; y++) for (m = 1; m <= 12; m++) 
 # 6,000 steps that end where they began, for any start that's a working day.
 steps=$(awk 'BEGIN { for (i = 0; i < 3000; i++) printf " + 9 working days - 9 working days" }')
 
-"$PROGRAM" --holidays "$holidays" "2027-01-06 $steps" > out
+expect_exit 0 "$PROGRAM" --holidays "$holidays" "2027-01-06 $steps"
 expect_answer 'Wed 2027-01-06'
 
-"$PROGRAM" --holidays "$holidays" "? in 0000..9999 $steps end of month = 2027-06-30" > out
+expect_exit 0 "$PROGRAM" --holidays "$holidays" "? in 0000..9999 $steps end of month = 2027-06-30"
 expect_answer '30 starts from 0000-01-01 to 9999-12-31 give Wed 2027-06-30'
 
-"$PROGRAM" --holidays "$holidays" "days from ? in 0000..9999 $steps to 9999-12-31 = 2912072" > out
+expect_exit 0 "$PROGRAM" --holidays "$holidays" "days from ? in 0000..9999 $steps to 9999-12-31 = 2912072"
 expect_answer '1 start from 0000-01-01 to 9999-12-31 gives 2,912,072 days'
-grep -qxF '  Wed 2027-01-06' out
+expect_line '  Wed 2027-01-06'
 
 # A mistake at the top of the longest list quotes none of the rest.
-code=0
-"$PROGRAM" --holidays "26/03/2027,$holidays" 2027-01-06 > out 2>&1 || code=$?
-wanted='2 datecalc: --holidays: expected a date, written as YYYY-MM-DD, at "26/03/2027"'
-[ "$code $(cat out)" = "$wanted" ] || { echo "expected '$wanted', but got: $code $(cat out)"; exit 1; }
+expect_exit 2 "$PROGRAM" --holidays "26/03/2027,$holidays" 2027-01-06
+expect_contents err 'datecalc: --holidays: expected a date, written as YYYY-MM-DD, at "26/03/2027"'
+expect_contents out ''
 
-"$PROGRAM" 'working days from 0000-01-01 to ? in 0000..9999 = 2608875' > out
+expect_exit 0 "$PROGRAM" 'working days from 0000-01-01 to ? in 0000..9999 = 2608875'
 expect_answer '1 start from 0000-01-01 to 9999-12-31 gives 2,608,875 working days'
 
-"$PROGRAM" 'months from 9999-12-31 to 0000-01-01' > out
+expect_exit 0 "$PROGRAM" 'months from 9999-12-31 to 0000-01-01'
 expect_answer '-119,999 whole months'
 
 # A whole year of starts fits, and only the first and the last show all those steps.
-"$PROGRAM" --holidays "$holidays" "? in 0000..9999 end of year $steps = 2027-12-31" > out
+expect_exit 0 "$PROGRAM" --holidays "$holidays" "? in 0000..9999 end of year $steps = 2027-12-31"
 expect_answer '365 starts from 0000-01-01 to 9999-12-31 give Fri 2027-12-31'
-grep -qxF '... 363 workings left out' out
-[ "$(grep -c '^start' out)" = 2 ]
+expect_line '... 363 workings left out'
+expect_count 2 '^start'
 
 # The same, but every start has the same day pulled back, which keeps no more of them in.
-"$PROGRAM" --holidays "$holidays" "? in 0000..9999 end of year $steps + 6 months = 2028-06-30" > out
+expect_exit 0 "$PROGRAM" --holidays "$holidays" "? in 0000..9999 end of year $steps + 6 months = 2028-06-30"
 expect_answer '365 starts from 0000-01-01 to 9999-12-31 give Fri 2028-06-30'
-grep -qxF '... 363 workings left out' out
-[ "$(grep -c 'pulled back' out)" = 2 ]
+expect_line '... 363 workings left out'
+expect_count 2 'pulled back'
 
 # Every other step pulls a day back, and each start's working has the same 4,000 pull-backs.
 pulls=$(awk 'BEGIN { for (i = 0; i < 4000; i++) printf " end of year - 1 month" }')
-"$PROGRAM" "? in 0000..9999 $pulls = 2027-11-30" > out
+expect_exit 0 "$PROGRAM" "? in 0000..9999 $pulls = 2027-11-30"
 expect_answer '365 starts from 0000-01-01 to 9999-12-31 give Tue 2027-11-30'
-[ "$(grep -c 'pulled back' out)" = 8000 ]
+expect_count 8000 'pulled back'
 
 schedule=$(awk 'BEGIN { for (i = 0; i < 2000; i++) printf " end of fiscal year + 1 year or previous working day" }')
-"$PROGRAM" --holidays "$holidays" --fiscal-year-end 6 "years from 2027-01-01 to ? in 0000..9999 $schedule = 2000" > out
+expect_exit 0 "$PROGRAM" --holidays "$holidays" --fiscal-year-end 6 "years from 2027-01-01 to ? in 0000..9999 $schedule = 2000"
 expect_answer '365 starts from 0000-01-01 to 9999-12-31 give 2,000 whole years'
-grep -qxF '  Wed 2027-06-30' out
+expect_line '  Wed 2027-06-30'
 
 # The longest run of days off that fits: every day from 2000 to 2029.
 closed=$(awk 'BEGIN {
@@ -63,9 +60,9 @@ closed=$(awk 'BEGIN {
   for (y = 2000; y < 2030; y++) for (m = 1; m <= 12; m++)
     for (d = 1; d <= size[m] + (m == 2 && y % 4 == 0); d++) printf "%d-%02d-%02d,", y, m, d
 }')
-"$PROGRAM" --holidays "$closed" '2000-01-01 or next working day' > out
+expect_exit 0 "$PROGRAM" --holidays "$closed" '2000-01-01 or next working day'
 expect_answer 'Tue 2030-01-01'
-grep -qF 'moved 10,958 days later; skips 7,826 holidays: 2000-01-03, ' out
+expect_text out 'moved 10,958 days later; skips 7,826 holidays: 2000-01-03, '
 
 # Every year but the last has a holiday, on a weekend so that no row lists it. Each step crosses
 # nearly all of them, and only those that go forward reach 9999.
@@ -76,7 +73,7 @@ weekends=$(awk 'BEGIN {
   }
 }')
 across=$(awk 'BEGIN { for (i = 0; i < 2000; i++) printf " + 2608874 working days - 1 year - 2608613 working days" }')
-"$PROGRAM" --holidays "$weekends" "0000-01-03 $across" > out
+expect_exit 0 "$PROGRAM" --holidays "$weekends" "0000-01-03 $across"
 expect_answer 'Mon 0000-01-03'
-[ "$(grep -c 'no holidays given for 9999$' out)" = 2000 ]
-[ "$(grep -c 'holiday' out)" = 2000 ]
+expect_count 2000 'no holidays given for 9999$'
+expect_count 2000 'holiday'
