@@ -40,7 +40,7 @@ pub fn answer(question: Question, calendar: Calendar) -> Answer {
   claim if fails OffCalendar(refusal) {
     given_as(refusal.role, question) is some(chain)
       and refusal.is_true_of(chain, calendar)
-      and if question is :measure(_, from, _) and end_of(from, calendar) is not :on(_) {
+      and if question is :measure(_, from, _) and landing_of(from, calendar) is not :on(_) {
         refusal.role is :from
       }
   }
@@ -135,7 +135,7 @@ fn measure_chains(
   calendar: Calendar,
 ) -> Measurement {
   claim succeeds
-    == (end_of(from_chain, calendar) is :on(_) and end_of(to_chain, calendar) is :on(_))
+    == (landing_of(from_chain, calendar) is :on(_) and landing_of(to_chain, calendar) is :on(_))
   claim if succeeds { result.measures(unit, from_chain, to_chain, calendar) }
 
   from = follow(:from, from_chain, calendar)
@@ -164,7 +164,7 @@ fn account_for(from: Date, count: Int, unit: Unit, to: Date, calendar: Calendar)
 }
 
 fn follow(role: Role, chain: Chain, calendar: Calendar) -> Trail {
-  claim succeeds == (end_of(chain, calendar) is :on(_))
+  claim succeeds == (landing_of(chain, calendar) is :on(_))
   claim if succeeds { result.follows(chain, calendar) }
   claim if fails OffCalendar(refusal) {
     refusal.role == role and refusal.is_true_of(chain, calendar)
@@ -186,7 +186,7 @@ fn follow(role: Role, chain: Chain, calendar: Calendar) -> Trail {
 spec fn Trail.follows(self, chain: Chain, calendar: Calendar) -> Bool {
   @start == chain.start
     and @moves.size == chain.steps.size
-    and end_of(chain, calendar) == :on(@end)
+    and landing_of(chain, calendar) == :on(@end)
     and every at, move in @moves {
       steps.is_move_at(move, at, chain.start, chain.steps, calendar)
     }
@@ -241,7 +241,8 @@ spec fn Working.outcome(self) -> Outcome {
   }
 }
 
-spec fn end_of(chain: Chain, calendar: Calendar) -> Landing {
+// Where all of these steps land.
+spec fn landing_of(chain: Chain, calendar: Calendar) -> Landing {
   steps.landing_after(chain.start, chain.steps, calendar)
 }
 
@@ -249,9 +250,9 @@ spec fn end_of(chain: Chain, calendar: Calendar) -> Landing {
 spec fn leaves_calendar(question: Question, calendar: Calendar) -> Bool {
   match question {
     :forward(known) | :find_from(_, _, known, _) | :find_to(_, known, _, _) =>
-      end_of(known, calendar) is not :on(_)
+      landing_of(known, calendar) is not :on(_)
     :measure(_, from, to) =>
-      end_of(from, calendar) is not :on(_) or end_of(to, calendar) is not :on(_)
+      landing_of(from, calendar) is not :on(_) or landing_of(to, calendar) is not :on(_)
     :find_start(..) => false
   }
 }
@@ -292,9 +293,9 @@ spec fn solves(start: Date, question: Question, calendar: Calendar) -> Bool {
   unknown.first <= start <= unknown.last and match question {
     :forward(_) | :measure(..) => false
     :find_start(_, due) => end == due
-    :find_from(unit, _, to, count) =>
-      end_of(to, calendar) is :on(known) and measure.between(end, known, unit, calendar) == count
-    :find_to(unit, from, _, count) =>
-      end_of(from, calendar) is :on(known) and measure.between(known, end, unit, calendar) == count
+    :find_from(unit, _, to, count) => landing_of(to, calendar) is :on(known)
+      and measure.between(end, known, unit, calendar) == count
+    :find_to(unit, from, _, count) => landing_of(from, calendar) is :on(known)
+      and measure.between(known, end, unit, calendar) == count
   }
 }

@@ -6,12 +6,12 @@
 //              | unit "from" unknown "to" chain "=" amount
 //              | unit "from" chain "to" unknown "=" amount
 //     chain    = DATE step*
-//     unknown  = "?" "in" period (".." period)? step*
-//     period   = YEAR | MONTH | DATE
+//     unknown  = "?" "in" bound (".." bound)? step*
+//     bound    = YEAR | MONTH | DATE
 //     amount   = "-"? NUMBER (unit | "whole months" | "whole years")?
-//     step     = ("+" | "-") NUMBER unit | "end of" cutoff
+//     step     = ("+" | "-") NUMBER unit | "end of" period
 //              | "or" ("next" | "previous") "working day"
-//     cutoff   = "month" | "fiscal"? ("quarter" | "year")
+//     period   = "month" | "fiscal"? ("quarter" | "year")
 //     unit     = "days" | "working days" | "months" | "years"
 import scan { Scanner }
 import time { Date, Month }
@@ -198,8 +198,8 @@ fn read_unknown(edit input: Scanner, year_end: Month?) -> Unknown {
     fail expected(input, "a search range after ?, such as in 2027-01-01..2027-06-30")
   }
 
-  (first, period_end) = read_period(edit input)
-  last = if input.eat_token("..") { read_period(edit input).1 } else { period_end }
+  (first, first_bound_end) = read_bound(edit input)
+  last = if input.eat_token("..") { read_bound(edit input).1 } else { first_bound_end }
   if last < first {
     fail Mistake { message: "the range from {first} to {last} ends before it begins" }
   }
@@ -207,8 +207,9 @@ fn read_unknown(edit input: Scanner, year_end: Month?) -> Unknown {
   Unknown { first, last, steps: read_steps(edit input, year_end) }
 }
 
-// Reads a year, a month or a day, and returns its first and last dates.
-fn read_period(edit input: Scanner) -> (Date, Date) {
+// Reads one end of a range, which is a year, a month or a day, and returns its first and last
+// dates.
+fn read_bound(edit input: Scanner) -> (Date, Date) {
   before = input
   word = input.eat_word(date_characters)
   (first, last) = match word.size {
@@ -249,7 +250,7 @@ fn read_steps(edit input: Scanner, year_end: Month?) -> List<Step> {
     } else if input.eat_token("-") {
       count = read_number(edit input)
       found.push(:add(-count, read_unit(edit input)))
-    } else if eat_cutoff(edit input, year_end) is some(period) {
+    } else if eat_period_end(edit input, year_end) is some(period) {
       found.push(:end_of(period))
     } else if eat_phrase(edit input, "or next working day") {
       found.push(:or_working_day(:next))
@@ -261,7 +262,7 @@ fn read_steps(edit input: Scanner, year_end: Month?) -> List<Step> {
   }
 }
 
-fn eat_cutoff(edit input: Scanner, year_end: Month?) -> Period? {
+fn eat_period_end(edit input: Scanner, year_end: Month?) -> Period? {
   if eat_phrase(edit input, "end of month") { return :month }
   if eat_phrase(edit input, "end of quarter") { return :quarter }
   if eat_phrase(edit input, "end of year") { return :year }

@@ -1,6 +1,6 @@
 // The questions on which the program is compared with the model.
 import ./compare { Case, Offset, Turns, expect_forward, expect_reply, max_offset }
-import ./model { Cutoff, Kind, Month, Office, Page, Turn }
+import ./model { Kind, Month, Office, Page, Period, Turn }
 import ./model { as_date, backward, first_of, first_page, written }
 
 // The year 9999 is left out, since an offset from late in it would be off the calendar.
@@ -64,8 +64,8 @@ test "every cut-off date from every month matches the model, whichever month end
   for month in 1..=12 {
     first = first_of(year, month)
     for start in [first, first.moved(first.month_length() - 1)] {
-      for cutoff in Cutoff.all {
-        turns: Turns = [:end_of(cutoff)]
+      for period in Period.all {
+        turns: Turns = [:end_of(period)]
         expect_forward(office, "{start.iso()} {written(turns)}", () => {
           as_date(office.follow("start", start, turns))
         })

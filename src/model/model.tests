@@ -7,8 +7,8 @@ pub data Page { year: Int, month: Int, day: Int, weekday: Int }
 pub type Month = Int where 1 <= it <= 12
 pub type Count = Int where -14 <= it <= 14
 pub type Kind = days | working_days | months | years
-pub type Cutoff = month | quarter | year | fiscal_quarter | fiscal_year
-pub type Turn = add(Count, Kind) | end_of(Cutoff) | or_next | or_previous
+pub type Period = month | quarter | year | fiscal_quarter | fiscal_year
+pub type Turn = add(Count, Kind) | end_of(Period) | or_next | or_previous
 
 pub data Refusal { message: Text }
 pub data Office { holidays: List<Page>, year_end: Month }
@@ -103,7 +103,7 @@ pub fn turn_text(count: Int, kind: Kind) -> Text {
 fn Turn.label(self) -> Text {
   match self {
     :add(count, kind) => turn_text(count, kind)
-    :end_of(cutoff) => "end of {cutoff.name.replace("_", " ")}"
+    :end_of(period) => "end of {period.name.replace("_", " ")}"
     :or_next => "or next working day"
     :or_previous => "or previous working day"
   }
@@ -165,8 +165,8 @@ fn Office.add(self, from: Page, count: Int, kind: Kind) -> Worked<Page> {
   Worked { lines: ["{turn_text(count, kind)} {to.with_weekday()}{remark}"], value: to }
 }
 
-fn Office.cut_off(self, from: Page, cutoff: Cutoff) -> Worked<Page> {
-  last_months: List<Int> = match cutoff {
+fn Office.end_period(self, from: Page, period: Period) -> Worked<Page> {
+  last_months: List<Int> = match period {
     :month => List.filled_by(12, at => at + 1)
     :quarter => [3, 6, 9, 12]
     :year => [12]
@@ -179,7 +179,7 @@ fn Office.cut_off(self, from: Page, cutoff: Cutoff) -> Worked<Page> {
     page = page.moved(1)
   }
 
-  Worked { lines: ["{Turn.end_of(cutoff).label()} {page.with_weekday()}"], value: page }
+  Worked { lines: ["{Turn.end_of(period).label()} {page.with_weekday()}"], value: page }
 }
 
 fn Office.move_off(self, from: Page, turn: Turn) -> Worked<Page> {
@@ -201,7 +201,7 @@ pub fn Office.follow(self, label: Str, start: Page, turns: [Turn]) -> Worked<Pag
   for at, turn in turns {
     taken = match turn {
       :add(count, kind) => @add(page, count, kind)
-      :end_of(cutoff) => @cut_off(page, cutoff)
+      :end_of(period) => @end_period(page, period)
       :or_next | :or_previous => @move_off(page, turn)
     }
 
