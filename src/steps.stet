@@ -61,12 +61,6 @@ pub fn Step.apply(self, date: Date, calendar: Calendar) -> Landing {
     }
   }
 
-  claim if self is :end_of(:month) {
-    result is :on(landed)
-      and month_number(landed) == month_number(date)
-      and landed.day == time.month_length(date.year, date.month)
-  }
-
   claim if self is :or_working_day(direction) {
     match calendar.nearest_working_day(date, direction) {
       some(landed) => result == :on(landed)
