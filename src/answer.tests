@@ -1,6 +1,7 @@
 // Checks that an answer comes out the same, whichever way its question is asked. The tests that
 // compare whole answers with the model's are in model/.
 import ./model/model { Kind, Page, first_page, turn_text }
+import ./options
 import ./question
 import ./wording
 
@@ -61,7 +62,7 @@ test "counts of every length match a walk through the whole calendar" {
     }
   }
 
-  calendar = Calendar(question.parse_dates(holidays))
+  calendar = Calendar(options.parse_dates(holidays))
   for (stop, count, kind) in stops {
     expect_span(origin, count, kind, stop, calendar)
     expect_span(stop, -count, kind, origin, calendar)

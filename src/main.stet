@@ -3,7 +3,8 @@ import cli
 import io
 import system
 import ./answer { OffCalendar }
-import ./question { Mistake }
+import ./options
+import ./question
 import ./wording
 import ./workdays { Calendar }
 
@@ -63,7 +64,7 @@ fn main() -> u8 {
   claim before io.write_stdout(written) {
     cli.parse<Options> failed _
       or (last question.parse returned parsed
-        and last question.parse_holidays returned days_off
+        and last options.parse_holidays returned days_off
         and answer.answer(parsed, Calendar(days_off)) returns given
         and written == wording.answer_text(given, Calendar(days_off)).bytes)
   }
@@ -71,7 +72,7 @@ fn main() -> u8 {
   // Nothing is worked out unless every --holidays held a date, and all of its dates are days off.
   claim before answer.answer(_, office) {
     last cli.parse<Options> returned given and every list in given.holidays {
-      question.parse_dates(list) returns dates
+      options.parse_dates(list) returns dates
         and not dates.is_empty()
         and every date in dates { not office.is_working(date.day_number()) }
     }
@@ -80,15 +81,15 @@ fn main() -> u8 {
   // The question is only read with the month that --fiscal-year-end gave, if it was given at all.
   claim before question.parse(_, year_end) {
     last cli.parse<Options> returned given
-      and question.parse_year_end(given.fiscal_year_end) returns month
+      and options.parse_year_end(given.fiscal_year_end) returns month
       and year_end == month
   }
 
   // The whole command line is read, and a question that was understood is always worked out.
   claim after cli.parse<Options> returned given {
-    question.parse_holidays(given.holidays) called
-      and (question.parse_holidays failed _
-        or question.parse_year_end failed _
+    options.parse_holidays(given.holidays) called
+      and (options.parse_holidays failed _
+        or options.parse_year_end failed _
         or question.parse(text: given.words.join(" ")) called)
   }
 
@@ -103,25 +104,25 @@ fn main() -> u8 {
 
   claim (result == 3) == (io.write_stdout failed _)
 
-  claim if question.parse_holidays failed _
-      or question.parse_year_end failed _
+  claim if options.parse_holidays failed _
+      or options.parse_year_end failed _
       or question.parse failed _
       or answer.answer failed _ {
     result == 2 and io.write_stdout never called
   }
 
   arguments = Env.args().map(argument => argument.text())
-  options = cli.parse<Options>("datecalc", arguments) catch e {
+  typed = cli.parse<Options>("datecalc", arguments) catch e {
     if e.reason is not :help { return io.report(2, "datecalc: {e} (see --help)") }
     return print(e.help.map(line => help_line("{line.unquoted()}")).join(""), 0)
   }
 
-  holidays = question.parse_holidays(options.holidays) catch e {
+  holidays = options.parse_holidays(typed.holidays) catch e {
     return refuse("--holidays: {e.message}")
   }
 
-  year_end = question.parse_year_end(options.fiscal_year_end) catch e { return refuse(e.message) }
-  asked = question.parse(options.words.join(" "), year_end) catch e { return refuse(e.message) }
+  year_end = options.parse_year_end(typed.fiscal_year_end) catch e { return refuse(e.message) }
+  asked = question.parse(typed.words.join(" "), year_end) catch e { return refuse(e.message) }
   calendar = Calendar(holidays)
   reply = answer.answer(asked, calendar) catch e { return refuse(wording.refusal_text(e)) }
   print(wording.answer_text(reply, calendar), if reply.is_found() { 0 } else { 1 })

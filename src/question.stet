@@ -16,6 +16,7 @@
 import scan { Scanner }
 import time { Date, Month }
 import ./periods { Period }
+import ./reading { Mistake, date_characters, expected, no_such_date, read_date }
 import ./search { Unknown }
 import ./steps { Step, Unit }
 
@@ -30,13 +31,8 @@ pub type Question =
 
 type Side = known(Chain) | unknown(Unknown)
 
-pub data Mistake { message: Text }
-
 const letters = ascii_set_where(c => c is 'a'..='z')
 const number_characters = ascii_set("0123456789,")
-const date_characters = ascii_set("0123456789-")
-const separators = ascii_set_where(c => c == ',' or c.is_space())
-const date_form = "a date, written as YYYY-MM-DD"
 
 // `year_end` is the month in which the fiscal year ends, if the user gave one.
 pub fn parse(text: Str, year_end: Month? = none) -> Question {
@@ -61,81 +57,6 @@ pub fn parse(text: Str, year_end: Month? = none) -> Question {
   }
 
   fail expected(input, "a step, such as + 3 days or end of month")
-}
-
-// Reads the month in which the fiscal year ends, from each use of its option.
-pub fn parse_year_end(values: [Text]) -> Month? {
-  claim if values.is_empty() { succeeds and result is none }
-  claim if succeeds and not values.is_empty() {
-    values is [value] and result is some(month) and value.parse_digits(10) == month
-  }
-
-  if values.size > 1 {
-    fail Mistake { message: "--fiscal-year-end was given twice" }
-  }
-
-  value = try values.first()
-  if value.size <= 2
-      and value.parse_digits(10) is some(number)
-      and Month.of(number) is some(month) {
-    return month
-  }
-
-  fail Mistake { message: "--fiscal-year-end: expected a month from 1 to 12, at \"{value}\"" }
-}
-
-// Reads each list by itself, so that the dates in one can't hide that another has none.
-pub fn parse_holidays(lists: [Text]) -> List<Date> {
-  claim if succeeds {
-    every list in lists {
-      parse_dates(list) returns dates and every date in dates { result.has(date) }
-    }
-  }
-
-  claim if succeeds {
-    every date in result {
-      any list in lists { parse_dates(list) returns dates and dates.has(date) }
-    }
-  }
-
-  var holidays = List<Date>()
-  for list in lists { holidays.append(parse_dates(list)) }
-  holidays
-}
-
-// Reads one or more dates that are separated by commas or whitespace.
-pub fn parse_dates(text: Str) -> List<Date> {
-  claim if succeeds { not result.is_empty() }
-
-  if text.is_blank() {
-    fail Mistake { message: "no dates were given; leave the option out if there are no holidays" }
-  }
-
-  // The text may come from several files, and each may begin with a byte-order mark.
-  unmarked = text.replace("\u{feff}", " ")
-  var input = scan.new(unmarked), dates = List<Date>()
-  loop {
-    dates.push(read_entry(edit input))
-    _ = input.eat_token(",")
-    if input.skip_to_token() is none { return dates }
-  }
-}
-
-// Reads one date of a list. It's scanned apart from the rest, so a mistake quotes only this entry.
-fn read_entry(edit list: Scanner) -> Date {
-  text = if list.skip_to_token() == ',' { "," } else { list.eat_until_one_of(separators) }
-  var entry = scan.new(text)
-  before = entry
-  date = read_date(edit entry)
-  if not entry.is_at_end() { fail expected(before, date_form) }
-  date
-}
-
-// Says what should have come next, and quotes the rest of the input to show where.
-fn expected(input: Scanner, wanted: Str) -> Mistake {
-  rest = input.rest.trim()
-  place = if rest.is_empty() { "the end" } else { "\"{rest}\"" }
-  Mistake { message: "expected {wanted}, at {place}" }
 }
 
 fn read_date_question(edit input: Scanner, year_end: Month?) -> Question {
@@ -230,15 +151,6 @@ fn read_chain(edit input: Scanner, year_end: Month?) -> Chain {
   Chain { start, steps: read_steps(edit input, year_end) }
 }
 
-fn read_date(edit input: Scanner) -> Date {
-  before = input
-  word = input.eat_word(date_characters)
-  if word.size != 10 { fail expected(before, date_form) }
-  Date.parse(word) else fail no_such_date(word)
-}
-
-fn no_such_date(word: Str) -> Mistake { Mistake { message: "there is no such date as {word}" } }
-
 fn read_steps(edit input: Scanner, year_end: Month?) -> List<Step> {
   claim if succeeds { all_keep_to(result, year_end) }
 
@@ -288,6 +200,7 @@ fn read_number(edit input: Scanner) -> Int {
 
   // Commas may only group thousands, as they do in answers. 1,5 may have been meant as a fraction.
   if word != digits and word != number.with_commas() { fail expected(before, "a whole number") }
+
   number
 }
 

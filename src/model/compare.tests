@@ -1,5 +1,6 @@
 // Puts the text of a question to the program, and compares its whole answer with the model's.
 import /src/answer
+import /src/options
 import /src/question
 import /src/wording
 import /src/workdays { Calendar }
@@ -26,8 +27,8 @@ pub data Case {
 
 // The program's reply, with single spaces.
 fn reply_to(office: Office, text: Str) -> Reply {
-  calendar = Calendar(question.parse_holidays(office.holidays.map(page => page.iso())))
-  asked = question.parse(text, question.parse_year_end(["{office.year_end}"]))
+  calendar = Calendar(options.parse_holidays(office.holidays.map(page => page.iso())))
+  asked = question.parse(text, options.parse_year_end(["{office.year_end}"]))
   reply = answer.answer(asked, calendar) catch e {
     fail Refusal { message: wording.refusal_text(e) }
   }
