@@ -74,7 +74,7 @@ fn main() -> u8 {
     last cli.parse<Options> returned given and every list in given.holidays {
       options.parse_dates(list) returns dates
         and not dates.is_empty()
-        and every date in dates { not office.is_working(date.day_number()) }
+        and every date in dates { not office.spec_is_working_day(date.day_number()) }
     }
   }
 

@@ -10,7 +10,7 @@ pub fn between(from: Date, to: Date, unit: Unit, calendar: Calendar) -> Int {
 
   // This holds whether or not either date is a working day.
   claim if unit is :working_days {
-    spec working = workdays.days_passed(from, to).count(day => calendar.is_working(day))
+    spec working = workdays.days_passed(from, to).count(day => calendar.spec_is_working_day(day))
     result == if from <= to { working } else { -working }
   } by {
     workdays.counts_each_day(calendar, from, to)

@@ -155,7 +155,7 @@ fn measure_row(measured: Measurement, calendar: Calendar) -> Row {
 
   // It names a year with no holidays given on the same terms as a step's row does.
   claim every date: Date {
-    if measure_relies_on(measured, date) and calendar.is_assumed(date) {
+    if measure_relies_on(measured, date) and calendar.spec_is_unlisted_working_day(date) {
       result.warns_by(date.year)
     }
   }
@@ -163,7 +163,9 @@ fn measure_row(measured: Measurement, calendar: Calendar) -> Row {
   claim every remark in result.remarks {
     if remark is :no_holidays_given(year) {
       any date: Date {
-        measure_relies_on(measured, date) and calendar.is_assumed(date) and date.year == year
+        measure_relies_on(measured, date)
+          and calendar.spec_is_unlisted_working_day(date)
+          and date.year == year
       }
     }
   }
@@ -195,7 +197,7 @@ fn move_row(move: Move, calendar: Calendar) -> Row {
   // A step in working days either ends on a working day or says that it doesn't.
   claim if move.step is :add(_, :working_days)
       and move.step.apply(move.from, calendar) == :on(move.to) {
-    if calendar.is_working(time.epoch_day(move.to)) {
+    if calendar.spec_is_working_day(time.epoch_day(move.to)) {
       result.remarks == count_remarks(move.from, move.to, calendar)
     } else {
       result.remarks == [:not_a_working_day]
@@ -206,14 +208,16 @@ fn move_row(move: Move, calendar: Calendar) -> Row {
   // earliest such year. Otherwise it names none.
   claim if move.step.apply(move.from, calendar) == :on(move.to) {
     every date: Date {
-      if relies_on(move, date) and calendar.is_assumed(date) { result.warns_by(date.year) }
+      if relies_on(move, date) and calendar.spec_is_unlisted_working_day(date) {
+        result.warns_by(date.year)
+      }
     }
   }
 
   claim every remark in result.remarks {
     if remark is :no_holidays_given(year) {
       any date: Date {
-        relies_on(move, date) and calendar.is_assumed(date) and date.year == year
+        relies_on(move, date) and calendar.spec_is_unlisted_working_day(date) and date.year == year
       }
     }
   }
@@ -223,7 +227,7 @@ fn move_row(move: Move, calendar: Calendar) -> Row {
     result.remarks
       == moved_remark(move)
         + holiday_remark(move.to, move.from, calendar)
-        + year_remark(calendar.first_assumed(move.to, move.to))
+        + year_remark(if calendar.is_unlisted_working_day(move.to) { move.to } else { none })
   }
 
   remarks: List<Remark> = match move.step {
@@ -233,7 +237,7 @@ fn move_row(move: Move, calendar: Calendar) -> Row {
     // The dates are swapped so that the one that it moved from is named too, if it's a holiday.
     :or_working_day(_) => moved_remark(move)
       + holiday_remark(move.to, move.from, calendar)
-      + year_remark(calendar.first_assumed(move.to, move.to))
+      + year_remark(if calendar.is_unlisted_working_day(move.to) { move.to } else { none })
     else => if move.is_pulled_back() { [:pulled_back(move.from.day, move.to)] } else { [] }
   }
 
@@ -243,16 +247,17 @@ fn move_row(move: Move, calendar: Calendar) -> Row {
 // The remarks on a count of working days, whether it's a step or a measure.
 fn count_remarks(from: Date, to: Date, calendar: Calendar) -> List<Remark> {
   claim result
-    == holiday_remark(from, to, calendar) + year_remark(calendar.first_assumed_passed(from, to))
+    == holiday_remark(from, to, calendar)
+      + year_remark(calendar.first_unlisted_working_day(from, to))
 
-  holiday_remark(from, to, calendar) + year_remark(calendar.first_assumed_passed(from, to))
+  holiday_remark(from, to, calendar) + year_remark(calendar.first_unlisted_working_day(from, to))
 }
 
-// The remark that names the year of a day that was assumed to be a working day, if one was.
-fn year_remark(assumed: Date?) -> List<Remark> {
+// The remark that names the year of a working day in an unlisted year, if there is one.
+fn year_remark(unlisted: Date?) -> List<Remark> {
   claim every remark in result { remark is :no_holidays_given(_) }
 
-  if assumed is some(date) { [:no_holidays_given(date.year)] } else { [] }
+  if unlisted is some(date) { [:no_holidays_given(date.year)] } else { [] }
 }
 
 // The remark that says how far a date moved off a day off, or no remark if it stayed.

@@ -1,4 +1,8 @@
-// Which days are working days, and counting by them without visiting each one.
+// Which days are working days, and counting by them without visiting each one. It also finds the
+// working days in an unlisted year, which is one that's missing from the holidays that were given.
+//
+// A name that begins with `spec_` is the plain definition, which only claims use. The function with
+// the rest of that name is the one that runs, and is proved to agree with it.
 import time { Date, DayNumber, Year }
 import ./days { first_day, last_day }
 
@@ -21,22 +25,22 @@ const monday_offset = 719_533
 
 spec fn is_weekday(day: Int) -> Bool { (day + monday_offset) % 7 < 5 }
 
-pub spec fn Calendar.is_working(self, day: Int) -> Bool {
+pub spec fn Calendar.spec_is_working_day(self, day: Int) -> Bool {
   is_weekday(day) and not @holidays.any(holiday => holiday == day)
 }
 
-// Whether this is taken as a working day, in a year that's missing from the holidays.
-pub spec fn Calendar.is_assumed(self, date: Date) -> Bool {
-  @is_working(time.epoch_day(date)) and @unlisted_years.has(date.year)
+// Whether this is taken as a working day, in an unlisted year.
+pub spec fn Calendar.spec_is_unlisted_working_day(self, date: Date) -> Bool {
+  @spec_is_working_day(time.epoch_day(date)) and @unlisted_years.has(date.year)
 }
 
 // The number of working days up to and including `day`, counted one at a time.
-pub spec fn Calendar.counted_through(self, day: Int) -> Int {
+pub spec fn Calendar.spec_count_through(self, day: Int) -> Int {
   decreases day - first_day + 1
   claim result >= 0
 
   if day < first_day { return 0 }
-  @counted_through(day - 1) + if @is_working(day) { 1 } else { 0 }
+  @spec_count_through(day - 1) + if @spec_is_working_day(day) { 1 } else { 0 }
 }
 
 // The days on the way from one date to another, in either direction: `to` is one, and `from` isn't.
@@ -48,11 +52,12 @@ pub spec fn days_passed(from: Date, to: Date) -> [Int] {
 
 pub fn Calendar.new(holidays: [Date]) -> Calendar {
   claim every date: Date {
-    result.is_working(date.day_number()) == (date.weekday() <= 5 and not holidays.has(date))
+    result.spec_is_working_day(date.day_number())
+      == (date.weekday() <= 5 and not holidays.has(date))
   }
 
   claim every date: Date {
-    result.is_assumed(date)
+    result.spec_is_unlisted_working_day(date)
       == (date.weekday() <= 5
         and not holidays.is_empty()
         and every holiday in holidays { holiday.year != date.year })
@@ -91,7 +96,7 @@ fn years_without(dates: [Date]) -> List<Year> {
 }
 
 pub fn Calendar.is_working_day(self, date: Date) -> Bool {
-  claim result == @is_working(time.epoch_day(date))
+  claim result == @spec_is_working_day(time.epoch_day(date))
 
   day = date.day_number()
   @count_through(day) > @count_through(day - 1)
@@ -105,11 +110,11 @@ pub fn Calendar.plus_working_days(self, date: Date, count: Int) -> Date? {
   claim if count != 0 {
     spec day = time.epoch_day(date)
     spec place = count
-      + if count > 0 { @counted_through(day) } else { @counted_through(day - 1) + 1 }
+      + if count > 0 { @spec_count_through(day) } else { @spec_count_through(day - 1) + 1 }
     match result {
-      some(landed) =>
-        @is_working(time.epoch_day(landed)) and @counted_through(time.epoch_day(landed)) == place
-      none => place < 1 or place > @counted_through(last_day)
+      some(landed) => @spec_is_working_day(time.epoch_day(landed))
+        and @spec_count_through(time.epoch_day(landed)) == place
+      none => place < 1 or place > @spec_count_through(last_day)
     }
   }
 
@@ -128,14 +133,14 @@ pub fn Calendar.nearest_working_day(self, date: Date, direction: Direction) -> D
 
   // It ends on a working day, and never moves one.
   claim if result is some(landed) {
-    @is_working(time.epoch_day(landed)) and direction.leads(date, landed)
+    @spec_is_working_day(time.epoch_day(landed)) and direction.leads(date, landed)
   }
 
-  claim if @is_working(time.epoch_day(date)) { result == date }
+  claim if @spec_is_working_day(time.epoch_day(date)) { result == date }
 
   // It never passes one, and is only none if there's none to find.
   claim every other: Date {
-    if @is_working(time.epoch_day(other)) and direction.leads(date, other) {
+    if @spec_is_working_day(time.epoch_day(other)) and direction.leads(date, other) {
       result is some(landed) and direction.leads(landed, other)
     }
   } by {
@@ -164,9 +169,12 @@ pub fn Calendar.working_days_between(self, from: Date, to: Date) -> Int {
   claim never panics
   spec start = time.epoch_day(from)
   spec end = time.epoch_day(to)
-  claim if start <= end { result == @counted_through(end) - @counted_through(start) }
+  claim if start <= end {
+    result == @spec_count_through(end) - @spec_count_through(start)
+  }
+
   claim if end < start {
-    result == @counted_through(end - 1) - @counted_through(start - 1)
+    result == @spec_count_through(end - 1) - @spec_count_through(start - 1)
   }
 
   shift = if to.is_before(from) { 1 } else { 0 }
@@ -180,7 +188,7 @@ pub fn Calendar.holidays_passed(self, from: Date, to: Date) -> List<Date> {
     result.has(date)
       == ((from < date <= to or to <= date < from)
         and date.weekday() <= 5
-        and not @is_working(time.epoch_day(date)))
+        and not @spec_is_working_day(time.epoch_day(date)))
   }
 
   claim every at in 1..result.size { result[at - 1] < result[at] }
@@ -204,38 +212,42 @@ pub fn Calendar.holidays_passed(self, from: Date, to: Date) -> List<Date> {
   passed.map(day => Date.from_day_number(day))
 }
 
-// Returns the earliest working day from `first` to `last` that's in a year with no holidays given.
-pub fn Calendar.first_assumed(self, first: Date, last: Date) -> Date? {
-  claim if result is some(found) { first <= found <= last and @is_assumed(found) }
+pub fn Calendar.is_unlisted_working_day(self, date: Date) -> Bool {
+  claim result == @spec_is_unlisted_working_day(date)
+
+  at = @unlisted_years.partition_point(year => year < date.year)
+  @unlisted_years.get(at) == date.year and @is_working_day(date)
+}
+
+// Returns the earliest working day of an unlisted year that's passed on the way from `from` to
+// `to`.
+pub fn Calendar.first_unlisted_working_day(self, from: Date, to: Date) -> Date? {
+  claim if result is some(found) {
+    is_passed(found, from, to) and @spec_is_unlisted_working_day(found)
+  }
+
   claim every date: Date {
-    if first <= date <= last and @is_assumed(date) { result is some(found) and found <= date }
+    if is_passed(date, from, to) and @spec_is_unlisted_working_day(date) {
+      result is some(found) and found <= date
+    }
+  }
+
+  (first, last) = if from <= to {
+    (try from.plus_days(1), to)
+  } else {
+    (to, try from.plus_days(-1))
   }
 
   // Only the years at the two ends can lack a working day in range, so this loop is short.
   low = @unlisted_years.partition_point(year => year < first.year)
   for year in @unlisted_years[low..] {
     if year > last.year { return none }
-    from = if year == first.year { first } else { Date { year, month: 1, day: 1 } }
-    found = try @nearest_working_day(from, :next)
+    start = if year == first.year { first } else { Date { year, month: 1, day: 1 } }
+    found = try @nearest_working_day(start, :next)
     if found.year == year and found <= last { return found }
   }
 
   none
-}
-
-// The same, among the days that are counted on the way from `from` to `to`, in either direction. As
-// in the count, `to` is included and `from` isn't.
-pub fn Calendar.first_assumed_passed(self, from: Date, to: Date) -> Date? {
-  claim if result is some(found) { is_passed(found, from, to) and @is_assumed(found) }
-  claim every date: Date {
-    if is_passed(date, from, to) and @is_assumed(date) { result is some(found) and found <= date }
-  }
-
-  if from <= to {
-    @first_assumed(try from.plus_days(1), to)
-  } else {
-    @first_assumed(to, try from.plus_days(-1))
-  }
 }
 
 pub spec fn is_passed(date: Date, from: Date, to: Date) -> Bool {
@@ -244,7 +256,7 @@ pub spec fn is_passed(date: Date, from: Date, to: Date) -> Bool {
 
 fn Calendar.count_through(self, day: Int) -> Size {
   require first_day - 1 <= day <= last_day
-  claim result == @counted_through(day)
+  claim result == @spec_count_through(day)
 
   since_monday = day + monday_offset
 
@@ -268,7 +280,7 @@ proof fn counts_a_prefix(holidays: [DayNumber], day: Int, size: Int) {
 
 proof fn counts_by_weeks(calendar: Calendar, day: Int) {
   require first_day - 1 <= day
-  claim calendar.counted_through(day) + calendar.holidays.count(holiday => holiday <= day)
+  claim calendar.spec_count_through(day) + calendar.holidays.count(holiday => holiday <= day)
     == (day + monday_offset) / 7 * 5 + min((day + monday_offset) % 7 + 1, 5) - 5
   decreases day - first_day + 1
 
@@ -277,7 +289,7 @@ proof fn counts_by_weeks(calendar: Calendar, day: Int) {
 
 // A count of working days is the same as looking at each day on the way.
 pub proof fn counts_each_day(calendar: Calendar, from: Date, to: Date) {
-  spec working = days_passed(from, to).count(day => calendar.is_working(day))
+  spec working = days_passed(from, to).count(day => calendar.spec_is_working_day(day))
   claim calendar.working_days_between(from, to) == if from <= to { working } else { -working }
 
   counts_a_range(calendar, time.epoch_day(from) + 1, time.epoch_day(to) + 1)
@@ -287,8 +299,8 @@ pub proof fn counts_each_day(calendar: Calendar, from: Date, to: Date) {
 proof fn counts_a_range(calendar: Calendar, from: Int, until: Int) {
   require first_day <= from
   claim if from <= until {
-    range_list(from, until).count(day => calendar.is_working(day))
-      == calendar.counted_through(until - 1) - calendar.counted_through(from - 1)
+    range_list(from, until).count(day => calendar.spec_is_working_day(day))
+      == calendar.spec_count_through(until - 1) - calendar.spec_count_through(from - 1)
   }
 
   decreases until - from
@@ -297,7 +309,7 @@ proof fn counts_a_range(calendar: Calendar, from: Int, until: Int) {
 }
 
 proof fn splits_the_weekdays(calendar: Calendar, from: Int, until: Int) {
-  claim range_list(from, until).count(day => calendar.is_working(day))
+  claim range_list(from, until).count(day => calendar.spec_is_working_day(day))
       + calendar.holidays.count(day => from <= day < until)
     == range_list(from, until).count(day => is_weekday(day))
   decreases until - from
@@ -307,7 +319,7 @@ proof fn splits_the_weekdays(calendar: Calendar, from: Int, until: Int) {
 
 proof fn count_never_falls(calendar: Calendar, early: Int, late: Int) {
   claim if early <= late {
-    calendar.counted_through(early) <= calendar.counted_through(late)
+    calendar.spec_count_through(early) <= calendar.spec_count_through(late)
   }
 
   decreases late - early
