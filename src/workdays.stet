@@ -4,7 +4,7 @@
 // A name that begins with `spec_` is the plain definition, which only claims use. The function with
 // the rest of that name is the one that runs, and is proved to agree with it.
 import time { Date, DayNumber, Year }
-import ./days { first_day, last_day }
+import ./days { Boundary, first_day, last_day }
 
 // Working days are Monday to Friday, less the holidays. A holiday on a weekend changes no count, so
 // it isn't kept. If any holidays were given, `unlisted_years` has the years for which none was.
@@ -43,7 +43,13 @@ pub spec fn Calendar.spec_count_through(self, day: Int) -> Int {
   @spec_count_through(day - 1) + if @spec_is_working_day(day) { 1 } else { 0 }
 }
 
-// The days on the way from one date to another, in either direction: `to` is one, and `from` isn't.
+// Whether `date` is on the way from one date to another, in either direction: `to` is, and `from`
+// isn't.
+pub spec fn is_passed(date: Date, from: Date, to: Date) -> Bool {
+  from < date <= to or to <= date < from
+}
+
+// The same days, as a list that a claim can count.
 pub spec fn days_passed(from: Date, to: Date) -> [Int] {
   start = time.epoch_day(from)
   end = time.epoch_day(to)
@@ -163,8 +169,20 @@ pub spec fn Direction.leads(self, from: Date, to: Date) -> Bool {
   if self is :next { from <= to } else { to <= from }
 }
 
-// Counts the working days on the way from `from` to `to`, including `to` and not `from`. The count
-// is negative if `to` is earlier.
+// Returns the days that are passed on the way from `from` to `to`, as the range `first..until`. In
+// either direction, that includes `to` and not `from`.
+fn range_passed(from: Date, to: Date) -> (Boundary, Boundary) {
+  claim every date: Date {
+    (result.0 <= time.epoch_day(date) < result.1) == is_passed(date, from, to)
+  }
+
+  start = from.day_number()
+  end = to.day_number()
+  if start <= end { (start + 1, end + 1) } else { (end, start) }
+}
+
+// Counts the working days that are passed on the way from `from` to `to`. The count is negative if
+// `to` is earlier.
 pub fn Calendar.working_days_between(self, from: Date, to: Date) -> Int {
   claim never panics
   spec start = time.epoch_day(from)
@@ -177,16 +195,16 @@ pub fn Calendar.working_days_between(self, from: Date, to: Date) -> Int {
     result == @spec_count_through(end - 1) - @spec_count_through(start - 1)
   }
 
-  shift = if to.is_before(from) { 1 } else { 0 }
-  @count_through(to.day_number() - shift) - @count_through(from.day_number() - shift)
+  (first, until) = range_passed(from, to)
+  count = @count_through(until - 1) - @count_through(first - 1)
+  if to.is_before(from) { -count } else { count }
 }
 
-// Lists the weekday holidays that a count of working days passes on its way from `from` to `to`,
-// in order of date. As in the count, `to` is included and `from` isn't.
+// Lists the weekday holidays that are passed on the way from `from` to `to`, in order of date.
 pub fn Calendar.holidays_passed(self, from: Date, to: Date) -> List<Date> {
   claim every date: Date {
     result.has(date)
-      == ((from < date <= to or to <= date < from)
+      == (is_passed(date, from, to)
         and date.weekday() <= 5
         and not @spec_is_working_day(time.epoch_day(date)))
   }
@@ -197,9 +215,7 @@ pub fn Calendar.holidays_passed(self, from: Date, to: Date) -> List<Date> {
   claim @working_days_between(from, to).abs() + result.size
     == days_passed(from, to).count(day => is_weekday(day))
 
-  start = from.day_number()
-  end = to.day_number()
-  (first, until) = if start <= end { (start + 1, end + 1) } else { (end, start) }
+  (first, until) = range_passed(from, to)
 
   // An answer may have millions of rows, so each one searches the holidays and doesn't scan them.
   low = @holidays.partition_point(day => day < first)
@@ -232,26 +248,21 @@ pub fn Calendar.first_unlisted_working_day(self, from: Date, to: Date) -> Date? 
     }
   }
 
-  (first, last) = if from <= to {
-    (try from.plus_days(1), to)
-  } else {
-    (to, try from.plus_days(-1))
-  }
+  (first, until) = range_passed(from, to)
+  if first == until { return none }
+  earliest = Date.from_day_number(first)
+  last_year = max(from.year, to.year)
 
   // Only the years at the two ends can lack a working day in range, so this loop is short.
-  low = @unlisted_years.partition_point(year => year < first.year)
+  low = @unlisted_years.partition_point(year => year < earliest.year)
   for year in @unlisted_years[low..] {
-    if year > last.year { return none }
-    start = if year == first.year { first } else { Date { year, month: 1, day: 1 } }
+    if year > last_year { return none }
+    start = if year == earliest.year { earliest } else { Date { year, month: 1, day: 1 } }
     found = try @nearest_working_day(start, :next)
-    if found.year == year and found <= last { return found }
+    if found.year == year and found.day_number() < until { return found }
   }
 
   none
-}
-
-pub spec fn is_passed(date: Date, from: Date, to: Date) -> Bool {
-  from < date <= to or to <= date < from
 }
 
 fn Calendar.count_through(self, day: Int) -> Size {
