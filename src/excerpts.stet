@@ -1,7 +1,9 @@
 // Chooses which of an answer's workings are shown, so that a long backward answer is shortened.
-import time { Date, Day }
 import ./answer { Trail, Working }
-import ./steps { Move }
+import ./remarks
+import ./rows { Row }
+import ./steps { Move, PullBack }
+import ./workdays { Calendar }
 
 const max_shown_in_full = 10
 
@@ -9,8 +11,8 @@ const max_shown_in_full = 10
 // working is always shown, so none is left out after it.
 pub data Excerpt { at: Size, left_out: Size }
 
-// A day that a short month pulled back, in one row of a working. The first row is 0.
-pub data PullBack { row: Int, from_day: Day, to: Date }
+// A pull-back, and the row of a working that it's in. The first row is 0.
+pub data Sighting { row: Int, pull_back: PullBack }
 
 // Ten or fewer are all shown. Of more, it's the first, the last and any with a new pull-back.
 spec fn is_needed(workings: [Working], at: Int) -> Bool {
@@ -19,9 +21,9 @@ spec fn is_needed(workings: [Working], at: Int) -> Bool {
 
 spec fn has_new_pull_back(workings: [Working], at: Int) -> Bool {
   opaque
-  any pull_back: PullBack {
-    has_pull_back(workings[at], pull_back)
-      and every earlier in 0..at { not has_pull_back(workings[earlier], pull_back) }
+  any sighting: Sighting {
+    has_pull_back(workings[at], sighting)
+      and every earlier in 0..at { not has_pull_back(workings[earlier], sighting) }
   }
 }
 
@@ -41,25 +43,25 @@ pub fn choose(workings: [Working]) -> List<Excerpt> {
 
   // Every different pull-back is in a working that's shown.
   claim every at in 0..workings.size {
-    every pull_back: PullBack {
-      if has_pull_back(workings[at], pull_back) {
-        result.any(shown => has_pull_back(workings[shown.at], pull_back))
+    every sighting: Sighting {
+      if has_pull_back(workings[at], sighting) {
+        result.any(shown => has_pull_back(workings[shown.at], sighting))
       }
     }
   }
 
-  var chosen = List<Excerpt>(), next = 0, seen = Set<PullBack>()
+  var chosen = List<Excerpt>(), next = 0, seen = Set<Sighting>()
   for at, working in workings {
     invariant chosen.size + chosen.sum(shown => shown.left_out) == next
     invariant next == if chosen.is_empty() { 0 } else { chosen[chosen.size - 1].at + 1 }
     invariant every shown in chosen { shown.at < at }
 
-    invariant every pull_back: PullBack {
-      seen.has(pull_back) == any done in 0..at { has_pull_back(workings[done], pull_back) }
+    invariant every sighting: Sighting {
+      seen.has(sighting) == any done in 0..at { has_pull_back(workings[done], sighting) }
     }
 
     found = pull_backs(working)
-    is_new = found.any(pull_back => not seen.has(pull_back))
+    is_new = found.any(sighting => not seen.has(sighting))
     prove is_new == has_new_pull_back(workings, at)
     is_at_end = at == 0 or at == workings.size - 1
     if workings.size <= max_shown_in_full or is_at_end or is_new {
@@ -72,48 +74,42 @@ pub fn choose(workings: [Working]) -> List<Excerpt> {
   chosen
 }
 
-fn pull_backs(working: Working) -> List<PullBack> {
-  claim every pull_back: PullBack { result.has(pull_back) == has_pull_back(working, pull_back) }
+fn pull_backs(working: Working) -> List<Sighting> {
+  claim every sighting: Sighting { result.has(sighting) == has_pull_back(working, sighting) }
 
-  match working {
-    :trail(trail) => pull_backs_below(0, trail)
-    :measurement(measured) => {
-      to_row = 1 + measured.from.moves.size
-      check_row = to_row + 1 + measured.to.moves.size + 1  // The measure's own row comes before it.
-      var found = pull_backs_below(0, measured.from) + pull_backs_below(to_row, measured.to)
-      if measured.check is some(check) { found.append(pull_backs_below(check_row, check)) }
-      found
+  var found = List<Sighting>(), at = 0
+  rows.visit_each(working, row => {
+    invariant every sighting: Sighting {
+      found.has(sighting) == (sighting.row < at and has_pull_back(working, sighting))
     }
-  }
-}
 
-// The pull-backs of a trail whose start is in `start_row`.
-fn pull_backs_below(start_row: Int, trail: Trail) -> List<PullBack> {
-  claim every pull_back: PullBack {
-    result.has(pull_back) == pull_back.is_of(move_below(start_row, trail, pull_back.row))
-  }
-
-  var found = List<PullBack>()
-  for at, move in trail.moves {
-    if move.is_pulled_back() {
-      found.push(PullBack { row: start_row + 1 + at, from_day: move.from.day, to: move.to })
+    if row is :step(move) and move.pull_back() is some(pull_back) {
+      found.push(Sighting { row: at, pull_back })
     }
-  }
+
+    at += 1
+  })
 
   found
 }
 
-pub spec fn has_pull_back(working: Working, pull_back: PullBack) -> Bool {
+// The rest of this file is the terms that the claims above use, and two rules that tie them to what
+// a reader sees. It works out a row's place for itself, so that it can check rows.stet.
+
+spec fn has_pull_back(working: Working, sighting: Sighting) -> Bool {
   opaque
-  pull_back.is_of(move_in_row(working, pull_back.row))
+  sighting.is_of(move_in_row(working, sighting.row))
 }
 
-spec fn PullBack.is_of(self, taken: Move?) -> Bool {
-  taken is some(move) and move.is_pulled_back() and move.from.day == @from_day and move.to == @to
+spec fn Sighting.is_of(self, taken: Move?) -> Bool {
+  taken is some(move)
+    and move.is_pulled_back()
+    and move.from.day == @pull_back.from_day
+    and move.to == @pull_back.to
 }
 
 // The step that a row of the working shows, if it shows one.
-pub spec fn move_in_row(working: Working, row: Int) -> Move? {
+spec fn move_in_row(working: Working, row: Int) -> Move? {
   match working {
     :trail(trail) => move_below(0, trail, row)
     :measurement(measured) => {
@@ -131,5 +127,46 @@ spec fn move_below(start_row: Int, trail: Trail, row: Int) -> Move? {
     trail.moves[row - start_row - 1]
   } else {
     none
+  }
+}
+
+// Whether the row in that place says "pulled back", from that day and to that date.
+spec fn shows(lines: [Row], sighting: Sighting, calendar: Calendar) -> Bool {
+  0 <= sighting.row < lines.size
+    and remarks.of(lines[sighting.row], calendar).has(:pulled_back(sighting.pull_back))
+}
+
+// What keeps a working in a long answer is just what its reader would see.
+pub proof fn sees_what_is_shown(working: Working, sighting: Sighting, calendar: Calendar) {
+  require rows.of(working) returns _
+    and every row in rows.of(working) { remarks.of(row, calendar) returns _ }
+  claim shows(rows.of(working), sighting, calendar) == has_pull_back(working, sighting)
+
+  if rows.of(working).get(sighting.row) is some(row) {
+    remarks.reports_each_pull_back(row, calendar)
+  }
+}
+
+// Whatever pull-back any start's working shows, a working that's printed shows it too.
+pub proof fn no_pull_back_is_hidden(
+  workings: [Working],
+  at: Size,
+  sighting: Sighting,
+  calendar: Calendar,
+) {
+  require at < workings.size
+  require every working in workings {
+    rows.of(working) returns _
+      and every row in rows.of(working) { remarks.of(row, calendar) returns _ }
+  }
+
+  claim if shows(rows.of(workings[at]), sighting, calendar) {
+    choose(workings).any(shown => shows(rows.of(workings[shown.at]), sighting, calendar))
+  }
+
+  prove every working in workings {
+    shows(rows.of(working), sighting, calendar) == has_pull_back(working, sighting)
+  } by {
+    sees_what_is_shown(working, sighting, calendar)
   }
 }

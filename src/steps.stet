@@ -1,5 +1,5 @@
 // The steps of an expression, and where they lead from a date.
-import time { Date }
+import time { Date, Day }
 import ./days
 import ./periods { Period }
 import ./workdays { Calendar, Direction }
@@ -20,6 +20,9 @@ pub type Landing = before_calendar | on(Date) | after_calendar
 
 // A step that was taken. This is one line of the working.
 pub data Move { step: Step, from: Date, to: Date }
+
+// A day that a short month forced back, and the date that took its place.
+pub data PullBack { from_day: Day, to: Date }
 
 // `moves` has the steps that stayed on the calendar. If one didn't, it's the next after them.
 pub data Walk { moves: List<Move>, end: Landing }
@@ -107,6 +110,10 @@ pub fn Move.is_pulled_back(self) -> Bool {
   }
 
   @step is :add(_, unit) and unit.varies and @to.day != @from.day
+}
+
+pub fn Move.pull_back(self) -> PullBack? {
+  if @is_pulled_back() { PullBack { from_day: @from.day, to: @to } } else { none }
 }
 
 // What "in written order" means: the last step is applied to the result of those before it.

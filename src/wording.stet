@@ -1,21 +1,14 @@
-// Puts an answer into words.
-import time { Date, Day, Year }
+// Puts an answer into words. What it says is decided elsewhere: excerpts.stet chooses the workings,
+// rows.stet their rows, and remarks.stet each row's remarks.
+import time { Date }
 import unicode
-import ./answer { Answer, Conclusion, Measurement, OffCalendar, Outcome, Trail, Working }
+import ./answer { Answer, Conclusion, OffCalendar, Outcome, Working }
 import ./days
-import ./excerpts { Excerpt, PullBack }
-import ./steps { Move, Step }
+import ./excerpts { Excerpt }
+import ./remarks { Remark }
+import ./rows { Row }
+import ./steps { PullBack, Step }
 import ./workdays { Calendar }
-
-// A line of the working. Its value is a date or an amount.
-data Row { label: Text, value: Text, remarks: List<Remark> = [] }
-
-type Remark =
-  | pulled_back(from_day: Day, to: Date)
-  | moved(distance: Int)  // This is in calendar days, and is negative if it moved earlier.
-  | skips(holidays: List<Date>)
-  | no_holidays_given(Year)
-  | not_a_working_day
 
 const weekday_names = ["Mon", "Tue", "Wed", "Thu", "Fri", "Sat", "Sun"]
 
@@ -91,194 +84,55 @@ fn left_out_text(count: Size) -> Text {
 expect left_out_text(1094) == "... 1,094 workings left out\n\n"
 
 fn working_text(working: Working, calendar: Calendar) -> Text {
-  claim result.trim_suffix("\n") == table_text(working_rows(working, calendar))
+  claim result.trim_suffix("\n") == table_text(rows.of(working), calendar)
 
-  "{table_text(working_rows(working, calendar))}\n"
+  "{table_text(rows.of(working), calendar)}\n"
 }
 
-fn table_text(rows: [Row]) -> Text {
-  claim result == unicode.format_table(rows.map(row => row.cells()), [])
+fn table_text(lines: [Row], calendar: Calendar) -> Text {
+  claim result == unicode.format_table(lines.map(row => cells(row, calendar)), [])
 
-  unicode.format_table(rows.map(row => row.cells()), [])
+  unicode.format_table(lines.map(row => cells(row, calendar)), [])
 }
 
 // A row's remarks share its last cell.
-fn Row.cells(self) -> List<Text> {
-  claim result.size == if @remarks.is_empty() { 2 } else { 3 }
-  claim result[0] == @label and result[1] == @value
+fn cells(row: Row, calendar: Calendar) -> List<Text> {
+  claim result.size == if remarks.of(row, calendar).is_empty() { 2 } else { 3 }
+  claim result[0] == label_text(row) and result[1] == value_text(row)
   claim if result.size == 3 {
-    result[2] == @remarks.map(remark => remark_text(remark)).join("; ")
+    result[2] == remarks.of(row, calendar).map(remark => remark_text(remark)).join("; ")
   }
 
-  if @remarks.is_empty() { return [@label, @value] }
-  [@label, @value, @remarks.map(remark => remark_text(remark)).join("; ")]
+  made = remarks.of(row, calendar)
+  if made.is_empty() { return [label_text(row), value_text(row)] }
+  [label_text(row), value_text(row), made.map(remark => remark_text(remark)).join("; ")]
 }
 
-fn working_rows(working: Working, calendar: Calendar) -> List<Row> {
-  claim if working is :trail(trail) { result == trail_rows("start", trail, calendar) }
-  claim if working is :measurement(measured) {
-    result
-      == trail_rows("from", measured.from, calendar)
-        + trail_rows("to", measured.to, calendar)
-        + [measure_row(measured, calendar)]
-        + if measured.check is some(check) { trail_rows("check", check, calendar) } else { [] }
-  }
+fn label_text(row: Row) -> Text {
+  claim if row is :date(heading, _) { result == heading.name }
+  claim if row is :step(move) { result.ends_with(step_text(move.step)) }
 
-  // What keeps a working in a long answer is just what its reader would see.
-  claim every pull_back: PullBack {
-    shows(result, pull_back) == excerpts.has_pull_back(working, pull_back)
-  } by {
-    prove every at, row in result { row.reports_pull_back(excerpts.move_in_row(working, at)) }
-    shows_what_it_reports(result, working, pull_back)
-  }
-
-  match working {
-    :trail(trail) => trail_rows("start", trail, calendar)
-    :measurement(measured) => {
-      var rows = trail_rows("from", measured.from, calendar)
-      rows.append(trail_rows("to", measured.to, calendar))
-      rows.push(measure_row(measured, calendar))
-      if measured.check is some(check) { rows.append(trail_rows("check", check, calendar)) }
-      rows
-    }
+  match row {
+    :date(heading, _) => heading.name
+    :step(move) => "  {step_text(move.step)}"
+    :measure(..) => "measure"
   }
 }
 
-fn measure_row(measured: Measurement, calendar: Calendar) -> Row {
-  claim result.value == outcome_text(:amount(measured.count, measured.unit))
-  claim result.remarks
-    == if measured.unit is :working_days {
-      count_remarks(measured.from.end, measured.to.end, calendar)
-    } else {
-      []
-    }
+fn value_text(row: Row) -> Text {
+  claim if row is :date(_, date) { result == dated(date) }
+  claim if row is :step(move) { result == dated(move.to) }
+  claim if row is :measure(count, unit, ..) { result == outcome_text(:amount(count, unit)) }
 
-  // It names a year with no holidays given on the same terms as a step's row does.
-  claim every date: Date {
-    if measure_relies_on(measured, date) and calendar.spec_is_unlisted_working_day(date) {
-      result.warns_by(date.year)
-    }
+  match row {
+    :date(_, date) => dated(date)
+    :step(move) => dated(move.to)
+    :measure(count, unit, ..) => outcome_text(:amount(count, unit))
   }
-
-  claim every remark in result.remarks {
-    if remark is :no_holidays_given(year) {
-      any date: Date {
-        measure_relies_on(measured, date)
-          and calendar.spec_is_unlisted_working_day(date)
-          and date.year == year
-      }
-    }
-  }
-
-  var row = Row { label: "measure", value: outcome_text(:amount(measured.count, measured.unit)) }
-  if measured.unit is :working_days {
-    row.remarks = count_remarks(measured.from.end, measured.to.end, calendar)
-  }
-
-  row
-}
-
-fn trail_rows(label: Str, trail: Trail, calendar: Calendar) -> List<Row> {
-  // The start has a row, and then each step has one, in order.
-  claim result.size == 1 + trail.moves.size
-    and result[0] == Row { label, value: dated(trail.start) }
-  claim every at, move in trail.moves { result[1 + at] == move_row(move, calendar) }
-  claim every at, move in trail.moves { result[1 + at].reports_pull_back(move) }
-
-  var rows: List<Row> = [Row { label, value: dated(trail.start) }]
-  for move in trail.moves { rows.push(move_row(move, calendar)) }
-  rows
-}
-
-fn move_row(move: Move, calendar: Calendar) -> Row {
-  claim result.label.ends_with(step_text(move.step)) and result.value == dated(move.to)
-  claim result.reports_pull_back(move)
-
-  // A step in working days either ends on a working day or says that it doesn't.
-  claim if move.step is :add(_, :working_days)
-      and move.step.apply(move.from, calendar) == :on(move.to) {
-    if calendar.spec_is_working_day(time.epoch_day(move.to)) {
-      result.remarks == count_remarks(move.from, move.to, calendar)
-    } else {
-      result.remarks == [:not_a_working_day]
-    }
-  }
-
-  // If it takes a day as a working day in a year with no holidays given, it ends by naming the
-  // earliest such year. Otherwise it names none.
-  claim if move.step.apply(move.from, calendar) == :on(move.to) {
-    every date: Date {
-      if relies_on(move, date) and calendar.spec_is_unlisted_working_day(date) {
-        result.warns_by(date.year)
-      }
-    }
-  }
-
-  claim every remark in result.remarks {
-    if remark is :no_holidays_given(year) {
-      any date: Date {
-        relies_on(move, date) and calendar.spec_is_unlisted_working_day(date) and date.year == year
-      }
-    }
-  }
-
-  claim if move.step is :end_of(_) { result.remarks.is_empty() }
-  claim if move.step is :or_working_day(_) {
-    result.remarks
-      == moved_remark(move)
-        + holiday_remark(move.to, move.from, calendar)
-        + year_remark(if calendar.is_unlisted_working_day(move.to) { move.to } else { none })
-  }
-
-  remarks: List<Remark> = match move.step {
-    :add(0, :working_days) if not calendar.is_working_day(move.to) => [:not_a_working_day]
-    :add(_, :working_days) => count_remarks(move.from, move.to, calendar)
-
-    // The dates are swapped so that the one that it moved from is named too, if it's a holiday.
-    :or_working_day(_) => moved_remark(move)
-      + holiday_remark(move.to, move.from, calendar)
-      + year_remark(if calendar.is_unlisted_working_day(move.to) { move.to } else { none })
-    else => if move.is_pulled_back() { [:pulled_back(move.from.day, move.to)] } else { [] }
-  }
-
-  Row { label: "  {step_text(move.step)}", value: dated(move.to), remarks }
-}
-
-// The remarks on a count of working days, whether it's a step or a measure.
-fn count_remarks(from: Date, to: Date, calendar: Calendar) -> List<Remark> {
-  claim result
-    == holiday_remark(from, to, calendar)
-      + year_remark(calendar.first_unlisted_working_day(from, to))
-
-  holiday_remark(from, to, calendar) + year_remark(calendar.first_unlisted_working_day(from, to))
-}
-
-// The remark that names the year of a working day in an unlisted year, if there is one.
-fn year_remark(unlisted: Date?) -> List<Remark> {
-  claim every remark in result { remark is :no_holidays_given(_) }
-
-  if unlisted is some(date) { [:no_holidays_given(date.year)] } else { [] }
-}
-
-// The remark that says how far a date moved off a day off, or no remark if it stayed.
-fn moved_remark(move: Move) -> List<Remark> {
-  claim result.is_empty() == (move.to == move.from)
-  claim every remark in result { remark is :moved(_) }
-
-  if move.to == move.from { [] } else { [:moved(time.days_between(move.from, move.to))] }
-}
-
-// The remark that names the holidays between two dates, or no remark if there are none.
-fn holiday_remark(from: Date, to: Date, calendar: Calendar) -> List<Remark> {
-  claim result.is_empty() == calendar.holidays_passed(from, to).is_empty()
-  claim every remark in result { remark == :skips(calendar.holidays_passed(from, to)) }
-
-  passed = calendar.holidays_passed(from, to)
-  if passed.is_empty() { [] } else { [:skips(passed)] }
 }
 
 fn remark_text(remark: Remark) -> Text {
-  claim result.starts_with("pulled back") == (remark is :pulled_back(..))
+  claim result.starts_with("pulled back") == (remark is :pulled_back(_))
   claim if remark is :not_a_working_day { result == "not a working day" }
   claim if remark is :no_holidays_given(year) {
     result == "no holidays given for {year.zero_pad(4)}"
@@ -290,7 +144,7 @@ fn remark_text(remark: Remark) -> Text {
   }
 
   match remark {
-    :pulled_back(from_day, to) => {
+    :pulled_back(PullBack { from_day, to }) => {
       month = "{time.month_names[to.month - 1]} {to.year.zero_pad(4)}"
       "pulled back from day {from_day}: {month} has only {to.day} days"
     }
@@ -328,66 +182,4 @@ fn dated(date: Date) -> Text {
   claim result.size == 14 and Date.parse(result.bytes[4..]) == date
 
   "{weekday_names[date.weekday() - 1]} {date}"
-}
-
-// Whether this step counts `date`, or ends on it, provided that it's a working day.
-spec fn relies_on(move: Move, date: Date) -> Bool {
-  match move.step {
-    :add(_, :working_days) => workdays.is_passed(date, move.from, move.to)
-    :or_working_day(_) => date == move.to
-    else => false
-  }
-}
-
-spec fn measure_relies_on(measured: Measurement, date: Date) -> Bool {
-  measured.unit is :working_days and workdays.is_passed(date, measured.from.end, measured.to.end)
-}
-
-// Whether this row's last remark is that no holidays were given for this year, or an earlier one.
-spec fn Row.warns_by(self, year: Int) -> Bool {
-  @remarks.last() is some(:no_holidays_given(named)) and named <= year
-}
-
-// Whether this row says "pulled back" just if its step did that, with the right day and date.
-spec fn Row.reports_pull_back(self, taken: Move?) -> Bool {
-  opaque
-  @remarks.filter(remark => remark is :pulled_back(..))
-    == if taken is some(move) and move.is_pulled_back() {
-      [:pulled_back(move.from.day, move.to)]
-    } else {
-      []
-    }
-}
-
-// Whether the row in that place says "pulled back", from that day and to that date.
-spec fn shows(rows: [Row], pull_back: PullBack) -> Bool {
-  0 <= pull_back.row < rows.size
-    and rows[pull_back.row].remarks.has(:pulled_back(pull_back.from_day, pull_back.to))
-}
-
-proof fn shows_what_it_reports(rows: [Row], working: Working, pull_back: PullBack) {
-  spec taken = excerpts.move_in_row(working, pull_back.row)
-
-  require if 0 <= pull_back.row < rows.size {
-    rows[pull_back.row].reports_pull_back(taken)
-  } else {
-    taken is none
-  }
-
-  claim shows(rows, pull_back) == excerpts.has_pull_back(working, pull_back)
-}
-
-// Whatever pull-back any start's working shows, a working that's printed shows it too.
-pub proof fn no_pull_back_is_hidden(
-  workings: [Working],
-  at: Size,
-  pull_back: PullBack,
-  calendar: Calendar,
-) {
-  require at < workings.size
-  require every working in workings { working_rows(working, calendar) returns _ }
-  claim if shows(working_rows(workings[at], calendar), pull_back) {
-    excerpts.choose(workings)
-      .any(shown => { shows(working_rows(workings[shown.at], calendar), pull_back) })
-  }
 }
