@@ -38,9 +38,9 @@ Reading
 
 The working
 - A step of `- 0 days` is shown as `+ 0 days`, and likewise in the other units.
-- An `end of` step ignores weekends and holidays.
-- The row of an `or … working day` step that moved says how many calendar days, later or earlier,
-  before it names any holidays.
+- An `end of` step has no remark, and ignores weekends and holidays.
+- The row of an `or … working day` step that moved says how many calendar days, later or earlier.
+  Any holidays that a row skips come next, and `no holidays given` comes last.
 - A step or a measure of 0 working days counts no day, so it never says `no holidays given`.
 - Each run of workings that's left out has its own line, even a run of one: `... 1 working left out`.
 
