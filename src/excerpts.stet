@@ -141,10 +141,6 @@ pub proof fn sees_what_is_shown(working: Working, sighting: Sighting, calendar: 
   require rows.of(working) returns _
     and every row in rows.of(working) { remarks.of(row, calendar) returns _ }
   claim shows(rows.of(working), sighting, calendar) == has_pull_back(working, sighting)
-
-  if rows.of(working).get(sighting.row) is some(row) {
-    remarks.reports_each_pull_back(row, calendar)
-  }
 }
 
 // Whatever pull-back any start's working shows, a working that's printed shows it too.
